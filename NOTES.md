@@ -1,0 +1,20 @@
+# Notes
+
+## Open questions about the spec
+- **Does a net that lands right on Loki catch him?** The spec gives one way to win, a dead end, and if a hit won too, nobody would need to build one. So he leaps clear of that net, as he does in the myth, provided that he has a way out. The net then stands like any other, and he can't swim back into it.
+- **How does he choose his next word?** The spec only says that he can be driven. A salmon who always picks at random took a simulated player about 70 casts to corner. So a net within one letter of him frightens him into the narrowest water that he can reach, which brings that down to about 16.
+
+## Rules that must always hold
+1. Loki is always at a word in the built-in list, and each move changes exactly one letter.
+2. Loki never swims into a standing net, and the standing nets are my last five.
+3. What I'm told is true: how far my net was from him, and which position he changed.
+4. I win exactly when he has nowhere to go.
+5. The route that I see at the end is the one that he swam. It's never rewritten, and I can't see it sooner.
+6. The list of hiding places always includes the true one.
+7. A mistyped word costs me nothing.
+
+## Other rules that a player would notice
+- A turn goes in this order: the new net lands and the oldest is lifted, its distance from Loki is told, and then he moves.
+- Loki starts at a word with more than five neighbors, so he never starts in a place that nets could close.
+- A word can be cast again. That uses a turn and another of the five nets.
+- There's no limit on casts, and no way to lose but giving up.
