@@ -1,0 +1,20 @@
+// The words that Loki can swim between, and the ways from one to another.
+import ./word { Word, letters_apart }
+
+const word_file: [u8] = embed "words.txt"
+
+pub const built_in: List<Word> = parse(word_file)
+
+// The built-in list is parsed during the build, so a misspelled entry stops that.
+pub fn parse(text: [u8]) -> List<Word> {
+  text.words().map(entry => Word.parse(entry) else panic("a word must be four lower-case letters"))
+}
+
+// Returns the words one letter from `from` that have no net on them.
+pub fn ways_out(words: [Word], from: Word, nets: [Word]) -> List<Word> {
+  claim every to: Word {
+    result.has(to) == (words.has(to) and letters_apart(from, to) == 1 and not nets.has(to))
+  }
+
+  words.filter(to => from.distance(to) == 1 and not nets.has(to))
+}
