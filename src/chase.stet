@@ -1,0 +1,118 @@
+// One chase: where Loki has been, the nets that were cast, and what the player was told.
+import random { Rng }
+import ./river
+import ./word { Position, Word, letters_apart }
+
+// How many of the latest nets stay in the water.
+pub const net_count = 5
+
+// What the player learned from one cast. `changed` is none if Loki couldn't move.
+pub data Clue { net: Word, distance: Int, changed: Position? }
+
+pub type Outcome = under_way | caught | given_up
+
+pub type NotInRiver { pub word: Word }
+
+// `route[turn]` is where Loki was when the net of `clues[turn]` landed.
+pub type Chase {
+  pub readonly words: Frozen<List<Word>>,
+  pub readonly clues: List<Clue> = [],
+  pub readonly outcome: Outcome = :under_way,
+  route: List<Word>,
+}
+  // He has moved once for each cast, apart from the one that caught him.
+  claim @route.size >= 1 and @route.size == @clues.size + (if @outcome is :caught { 0 } else { 1 })
+
+  // He has only been at words in the list.
+  claim every place in @route { @words.has(place) }
+
+  // Each distance that the player heard was true.
+  claim every turn, clue in @clues { clue.distance == letters_apart(clue.net, @route[turn]) }
+
+  // Each move changed one letter, at the position that the player was told.
+  claim every turn in 0..@route.size - 1 {
+    letters_apart(@route[turn], @route[turn + 1]) == 1
+      and @clues[turn].changed is some(at)
+      and @route[turn].letters[at] != @route[turn + 1].letters[at]
+  }
+
+  // He has never swum into a net that was cast in that turn or the four before it.
+  claim every turn in 0..@route.size - 1 {
+    every cast in 0..=turn { turn - cast >= 5 or @clues[cast].net != @route[turn + 1] }
+  }
+
+pub fn Chase.new(take words: Frozen<List<Word>>, start: Word) -> Chase {
+  require words.has(start)
+
+  claim result.route == [start] and result.outcome is :under_way and result.words == words
+
+  Chase { words, route: [start] }
+}
+
+// Returns the words of the latest casts, the oldest first.
+pub fn Chase.latest_nets(self, count: Size) -> List<Word> {
+  claim every net: Word {
+    result.has(net) == any turn, clue in @clues { @clues.size - turn <= count and clue.net == net }
+  }
+
+  @clues.last_items(count).map(clue => clue.net)
+}
+
+// Returns the nets that will still be standing after another cast.
+pub fn Chase.lasting_nets(self) -> List<Word> { @latest_nets(net_count - 1) }
+
+// Whether casting `net` next leaves Loki with nowhere to go.
+spec fn Chase.is_closed_by(self, net: Word) -> Bool {
+  every to in @words {
+    letters_apart(@route[@route.size - 1], to) != 1
+      or to == net
+      or any turn, clue in @clues { @clues.size - turn < 5 and clue.net == to }
+  }
+}
+
+// Plays one turn: the net lands, and Loki moves if he can.
+pub fn Chase.cast(edit self, net: Word, edit rng: Rng) {
+  require @outcome is :under_way
+
+  claim fails == not (old @words).has(net)
+  claim if fails { identical(self, old self) }
+  claim @words == old @words
+
+  // The past is never rewritten.
+  claim @route.size >= (old @route).size and @route[..(old @route).size] == old @route
+  claim if succeeds {
+    @clues.last() is some(clue) and clue.net == net and @clues == old @clues + [clue]
+  }
+
+  claim if succeeds {
+    @outcome == if (old self).is_closed_by(net) { Outcome.caught } else { Outcome.under_way }
+  }
+
+  if not @words.has(net) { fail NotInRiver { word: net } }
+
+  here = @route[@route.size - 1]
+  distance = net.distance(here)
+  nets = @lasting_nets() + [net]
+  if rng.choice(river.ways_out(@words, here, nets)) is some(next) {
+    @clues.push(Clue { net, distance, changed: here.changed_position(next) })
+    @route.push(next)
+  } else {
+    @clues.push(Clue { net, distance, changed: none })
+    @outcome = :caught
+  }
+}
+
+pub fn Chase.give_up(edit self) {
+  require @outcome is :under_way
+
+  claim identical(self, Chase { ..old self, outcome: :given_up })
+
+  @outcome = :given_up
+}
+
+// This is the only way for another module to learn where Loki is.
+pub fn Chase.revealed_route(self) -> List<Word>? {
+  claim if @outcome is :under_way { result is none } else { result == some(@route) }
+
+  if @outcome is :under_way { none } else { @route }
+}
