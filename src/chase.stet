@@ -1,6 +1,6 @@
 // One chase: where Loki has been, the nets that were cast, and what the player was told.
 import random { Rng }
-import ./river
+import ./loki
 import ./word { Position, Word, letters_apart }
 
 // How many of the latest nets stay in the water.
@@ -93,7 +93,7 @@ pub fn Chase.cast(edit self, net: Word, edit rng: Rng) {
   here = @route[@route.size - 1]
   distance = net.distance(here)
   nets = @lasting_nets() + [net]
-  if rng.choice(river.ways_out(@words, here, nets)) is some(next) {
+  if loki.next_word(@words, here, nets, distance, edit rng) is some(next) {
     @clues.push(Clue { net, distance, changed: here.changed_position(next) })
     @route.push(next)
   } else {

@@ -1,0 +1,42 @@
+// How Loki chooses where to swim.
+import random { Rng }
+import ./river
+import ./word { Word, letters_apart }
+
+// A net that lands this near to him, or nearer, frightens him.
+const fright_distance = 1
+
+pub fn is_frightened(distance: Int) -> Bool { distance <= fright_distance }
+
+// Returns his next word, or none at a dead end. He wanders at random until he's frightened, and
+// then bolts for narrow water. That's what lets a player drive him.
+pub fn next_word(words: [Word], here: Word, nets: [Word], distance: Int, edit rng: Rng) -> Word? {
+  claim if result is some(to) {
+    words.has(to) and letters_apart(here, to) == 1 and not nets.has(to)
+  }
+
+  claim if result is none {
+    every to in words { letters_apart(here, to) != 1 or nets.has(to) }
+  }
+
+  ways = river.ways_out(words, here, nets)
+  rng.choice(if is_frightened(distance) { narrowest(words, ways, nets) } else { ways })
+}
+
+// Returns those of `ways` that have the fewest ways out of their own.
+fn narrowest(words: [Word], ways: [Word], nets: [Word]) -> List<Word> {
+  claim result.is_empty() == ways.is_empty()
+  claim every way in result { ways.has(way) }
+
+  var best = List<Word>(), fewest = 0
+  for way in ways {
+    exits = river.ways_out(words, way, nets).size
+    if best.is_empty() or exits < fewest {
+      (best, fewest) = ([way], exits)
+    } else if exits == fewest {
+      best.push(way)
+    }
+  }
+
+  best
+}

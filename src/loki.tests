@@ -1,0 +1,32 @@
+import ./helpers { spell, spell_all }
+
+// From cold, he can go to bold, which has three ways out, to cord, which has two, or to colt, which
+// has one.
+const fork = "cold bold bald bond cord word colt"
+
+// Returns every word that he goes to from cold in many tries.
+fn choices(nets: Str, distance: Int) -> List<Text> {
+  var rng = random.new(1), seen = Set<Text>()
+  for _ in 0..50 {
+    next = next_word(spell_all(fork), spell("cold"), spell_all(nets), distance, edit rng)
+    if next is some(to) { seen.add(to.text()) }
+  }
+
+  seen.keys().sorted()
+}
+
+test "after a distant net, he takes any open way" {
+  expect choices("", each(2, 3, 4)) == ["bold", "colt", "cord"]
+  expect choices("cord", 2) == ["bold", "colt"]
+}
+
+test "after a near net, he takes the narrowest way" {
+  expect choices("", each(0, 1)) == ["colt"]
+  expect choices("colt", 1) == ["cord"]
+}
+
+test "nets make a way narrower, and he picks at random among equals" {
+  expect choices("bald bond", 1) == ["bold", "colt"]
+}
+
+test "he has no move at a dead end" { expect choices("bold cord colt", each(0..=4)).is_empty() }
