@@ -1,5 +1,6 @@
 // One chase: where Loki has been, the nets that were cast, and what the player was told.
 import random { Rng }
+import ./hiding
 import ./loki
 import ./word { Position, Word, letters_apart }
 
@@ -18,6 +19,8 @@ pub type Chase {
   pub readonly words: Frozen<List<Word>>,
   pub readonly clues: List<Clue> = [],
   pub readonly outcome: Outcome = :under_way,
+  // Every word that fits the clues and the nets, in the order of `words`.
+  pub readonly hiding_places: List<Word>,
   route: List<Word>,
 }
   // He has moved once for each cast, apart from the one that caught him.
@@ -41,12 +44,15 @@ pub type Chase {
     every cast in 0..=turn { turn - cast >= 5 or @clues[cast].net != @route[turn + 1] }
   }
 
+  // The hiding places include the true one.
+  claim @hiding_places.has(@route[@route.size - 1])
+
 pub fn Chase.new(take words: Frozen<List<Word>>, start: Word) -> Chase {
   require words.has(start)
 
   claim result.route == [start] and result.outcome is :under_way and result.words == words
 
-  Chase { words, route: [start] }
+  Chase { hiding_places: copy words[..], words, route: [start] }
 }
 
 // Returns the words of the latest casts, the oldest first.
@@ -93,10 +99,15 @@ pub fn Chase.cast(edit self, net: Word, edit rng: Rng) {
   here = @route[@route.size - 1]
   distance = net.distance(here)
   nets = @lasting_nets() + [net]
+  places = hiding.at_distance(@hiding_places, net, distance)
   if loki.next_word(@words, here, nets, distance, edit rng) is some(next) {
-    @clues.push(Clue { net, distance, changed: here.changed_position(next) })
+    changed = here.changed_position(next) else panic("Loki moves by one letter")
+    @hiding_places = hiding.after_move(@words, places, changed, nets)
+    @clues.push(Clue { net, distance, changed })
     @route.push(next)
   } else {
+    // His word is no secret any more.
+    @hiding_places = [here]
     @clues.push(Clue { net, distance, changed: none })
     @outcome = :caught
   }

@@ -47,3 +47,46 @@ test "giving up reveals where he is" {
   chase.give_up()
   expect chase.revealed_route() == spell_all("cold cord")
 }
+
+test "the hiding places narrow to the words that fit the clues" {
+  words = "cold cord word wore lynx"
+  expect played(words, "").hiding_places == spell_all(words)
+
+  // Of the words that lynx misses by four letters, only cold and cord can change their third.
+  expect played(words, "lynx").hiding_places == spell_all("cold cord")
+  expect played(words, "word").hiding_places == spell_all("cord")
+  expect played(words, "word cold").hiding_places == spell_all("cord")
+}
+
+// A small river with loops, dead ends and an island.
+const pond = "cold cord card ward word wore core care bold bald lynx"
+
+fn differences(a: Word, b: Word) -> List<Int> {
+  [0, 1, 2, 3].filter(at => a.text()[at] != b.text()[at])
+}
+
+// The model follows every route that the clues allow, one word at a time.
+test "the hiding places are just the ends of the routes that fit" (seed: u8, casts: List<u8>) {
+  words = spell_all(pond)
+  var rng = random.new(seed), possible = Set.of(words), nets = List<Word>()
+  var chase = Chase.new(Frozen.of(words), words[seed % words.size])
+  for choice in casts {
+    net = words[choice % words.size]
+    chase.cast(net, edit rng)
+    nets.push(net)
+    if nets.size > 5 { nets.remove(0) }
+
+    clue = chase.clues[chase.clues.size - 1]
+    changed = clue.changed else return
+    var reached = Set<Word>()
+    for from in possible {
+      if differences(from, net).size != clue.distance { continue }
+      for to in words {
+        if differences(from, to) == [changed] and not nets.has(to) { reached.add(to) }
+      }
+    }
+
+    possible = reached
+    expect chase.hiding_places == words.filter(place => possible.has(place))
+  }
+}
