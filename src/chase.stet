@@ -2,6 +2,7 @@
 import random { Rng }
 import ./hiding
 import ./loki
+import ./river
 import ./word { Position, Word, letters_apart }
 
 // How many of the latest nets stay in the water.
@@ -53,6 +54,20 @@ pub fn Chase.new(take words: Frozen<List<Word>>, start: Word) -> Chase {
   claim result.route == [start] and result.outcome is :under_way and result.words == words
 
   Chase { hiding_places: copy words[..], words, route: [start] }
+}
+
+// Starts a chase in the built-in river, at a word with more ways out than there are nets.
+pub fn Chase.begin(edit rng: Rng) -> Chase {
+  claim result.words[..] == river.built_in
+    and result.outcome is :under_way
+    and result.clues.is_empty()
+
+  loop {
+    start = rng.choice(river.built_in) else panic("the built-in list has words")
+    if river.ways_out(river.built_in, start, []).size > net_count {
+      return Chase.new(Frozen.of(river.built_in), start)
+    }
+  }
 }
 
 // Returns the words of the latest casts, the oldest first.

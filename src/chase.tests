@@ -90,3 +90,39 @@ test "the hiding places are just the ends of the routes that fit" (seed: u8, cas
     expect chase.hiding_places == words.filter(place => possible.has(place))
   }
 }
+
+test "Loki starts in open water" (seed: Int) {
+  var rng = random.new(seed)
+  chase = Chase.begin(edit rng)
+  expect river.built_in.count(other => differences(chase.route[0], other).size == 1) > 5
+}
+
+// Plays as a person with the list of hiding places might. It casts at the narrowest place to
+// frighten him, and closes that place's ways out when there are only one or two.
+fn sensible_net(chase: Chase, edit rng: Rng) -> Word {
+  places = rng.sample(chase.hiding_places, 30)
+  nets = chase.lasting_nets()
+  target = places.min_by(place => river.ways_out(chase.words, place, nets).size) else panic("none")
+  ways = river.ways_out(chase.words, target, nets)
+  if chase.hiding_places.size > 30 or ways.size > 2 { return target }
+  ways.max_by(way => river.ways_out(chase.words, way, nets).size) else target
+}
+
+test "a sensible player usually wins in 10 to 25 casts" {
+  set_time_limit(120s)
+  var lengths = List<Int>()
+  for seed in 0..21 {
+    var rng = random.new(seed)
+    var chase = Chase.begin(edit rng)
+    while chase.outcome is :under_way and chase.clues.size < 100 {
+      net = sensible_net(chase, edit rng)
+      chase.cast(net, edit rng)
+    }
+
+    expect chase.outcome is :caught
+    lengths.push(chase.clues.size)
+  }
+
+  trace(lengths)
+  expect 10 <= lengths.sorted()[10] <= 25
+}
