@@ -123,6 +123,5 @@ test "a sensible player usually wins in 10 to 25 casts" {
     lengths.push(chase.clues.size)
   }
 
-  trace(lengths)
   expect 10 <= lengths.sorted()[10] <= 25
 }
