@@ -1,0 +1,43 @@
+// The panel that lists each cast and what it showed.
+import extra/term_ui as ui
+import extra/tui { Run }
+import ./chase { Chase }
+import ./loki
+import ./look { capitals, run }
+import ./word
+
+// The name of the panel's list, for scrolling it.
+pub const list_name = "casts"
+
+pub fn show(current: Chase, width: ui.Length) {
+  ui.panel("Your casts", width: width, height: :fill, () => {
+    ui.label("     net   he was  changed", style: look.faint)
+    ui.scroll_list(list_name, current.clues.size, follows_end: true, takes_focus: false, turn => {
+      ui.styled_text(row(current, turn), wraps: false)
+    })
+  })
+}
+
+fn row(current: Chase, turn: Size) -> List<Run> {
+  clue = current.clues[turn]
+  is_standing = current.clues.size - turn <= chase.net_count
+  mark = if is_standing { "#" } else { " " }
+  [
+    run("{turn + 1}".pad_start(3), look.faint),
+    run(" {mark}{capitals(clue.net)}  ", if is_standing { look.net } else { look.faint }),
+    run(
+      "{clue.distance} away  ",
+      if loki.is_frightened(clue.distance) { look.strong } else { look.plain },
+    ),
+  ] + move_runs(current, turn)
+}
+
+fn move_runs(current: Chase, turn: Size) -> List<Run> {
+  changed = current.clues[turn].changed else return [run("caught!", look.success)]
+  [
+    run("·".repeat(changed), look.faint),
+    run("◆", look.salmon),
+    run("·".repeat(word.length - 1 - changed), look.faint),
+    run(" {look.ordinal(changed)}", look.faint),
+  ]
+}

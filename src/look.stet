@@ -1,0 +1,22 @@
+// The styles and the ways of writing a word that the parts of the screen share.
+import extra/tui { Run, Style }
+import ./word { Position, Word }
+
+pub const plain = Style {}
+pub const faint = Style { dim: true }
+pub const strong = Style { bold: true }
+pub const net = Style { color: :yellow, bold: true }
+pub const salmon = Style { color: :numbered(209), bold: true }
+pub const warning = Style { color: :red, bold: true }
+pub const success = Style { color: :green, bold: true }
+
+pub fn run(text: Str, style: Style = plain) -> Run { Run { text, style } }
+
+pub fn capitals(word: Word) -> Text { word.text().upper_ascii() }
+
+pub table ordinal(position: Position) -> Str {
+  0 => "1st"
+  1 => "2nd"
+  2 => "3rd"
+  3 => "4th"
+}
