@@ -10,6 +10,9 @@ pub type App {
   pub readonly chase: Chase,
   pub readonly typed: Text = "",
   pub readonly refusal: Refusal? = none,
+  pub is_menu_open: Bool = false,
+  // The fewest casts that have caught him since the program started.
+  pub readonly best: Size? = none,
   rng: Rng,
 }
 
@@ -46,4 +49,22 @@ pub fn App.cast_typed_word(edit self) {
   @typed.clear()
   @refusal = none
   @chase.cast(net, edit @rng) catch _ { @refusal = :unknown(net) }
+  if @chase.outcome is :caught {
+    casts = @chase.clues.size
+    @best = min(casts, @best else casts)
+  }
+}
+
+pub fn App.give_up(edit self) {
+  require @chase.outcome is :under_way
+
+  @chase.give_up()
+  @typed.clear()
+  @refusal = none
+}
+
+pub fn App.begin_again(edit self) {
+  require @chase.outcome is not :under_way
+
+  @chase = Chase.begin(edit @rng)
 }

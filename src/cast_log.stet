@@ -34,6 +34,10 @@ fn row(current: Chase, turn: Size) -> List<Run> {
 
 fn move_runs(current: Chase, turn: Size) -> List<Run> {
   changed = current.clues[turn].changed else return [run("caught!", look.success)]
+  if current.revealed_route() is some(route) {
+    return [run("to ", look.faint)] + look.moved_word(route[turn], route[turn + 1])
+  }
+
   [
     run("·".repeat(changed), look.faint),
     run("◆", look.salmon),

@@ -1,4 +1,4 @@
-import ./helpers { spell, spell_all }
+import ./helpers { sensible_net, spell, spell_all }
 
 // Starts Loki at the first of these words, and casts each of the nets.
 fn played(words: Str, nets: Str) -> Chase {
@@ -95,17 +95,6 @@ test "Loki starts in open water" (seed: Int) {
   var rng = random.new(seed)
   chase = Chase.begin(edit rng)
   expect river.built_in.count(other => differences(chase.route[0], other).size == 1) > 5
-}
-
-// Plays as a person with the list of hiding places might. It casts at the narrowest place to
-// frighten him, and closes that place's ways out when there are only one or two.
-fn sensible_net(chase: Chase, edit rng: Rng) -> Word {
-  places = rng.sample(chase.hiding_places, 30)
-  nets = chase.lasting_nets()
-  target = places.min_by(place => river.ways_out(chase.words, place, nets).size) else panic("none")
-  ways = river.ways_out(chase.words, target, nets)
-  if chase.hiding_places.size > 30 or ways.size > 2 { return target }
-  ways.max_by(way => river.ways_out(chase.words, way, nets).size) else target
 }
 
 test "a sensible player usually wins in 10 to 25 casts" {

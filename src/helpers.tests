@@ -1,5 +1,19 @@
+import random { Rng }
+import ./chase { Chase }
+import ./river
 import ./word { Word }
 
 pub fn spell(text: Str) -> Word { Word.parse(text) else panic("that isn't four letters") }
 
 pub fn spell_all(text: Str) -> List<Word> { text.words().map(entry => spell(entry)) }
+
+// Plays as a person with the list of hiding places might. It casts at the narrowest place to
+// frighten him, and closes that place's ways out when there are only one or two.
+pub fn sensible_net(chase: Chase, edit rng: Rng) -> Word {
+  places = rng.sample(chase.hiding_places, 30)
+  nets = chase.lasting_nets()
+  target = places.min_by(place => river.ways_out(chase.words, place, nets).size) else panic("none")
+  ways = river.ways_out(chase.words, target, nets)
+  if chase.hiding_places.size > 30 or ways.size > 2 { return target }
+  ways.max_by(way => river.ways_out(chase.words, way, nets).size) else target
+}

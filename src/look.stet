@@ -14,6 +14,13 @@ pub fn run(text: Str, style: Style = plain) -> Run { Run { text, style } }
 
 pub fn capitals(word: Word) -> Text { word.text().upper_ascii() }
 
+// Writes `to`, and picks out the letter in which it differs from `from`.
+pub fn moved_word(from: Word, to: Word) -> List<Run> {
+  text = capitals(to)
+  at = from.changed_position(to) else panic("a route changes one letter at a time")
+  [run(text[..at]), run(text[at..at + 1], Style { ..salmon, underline: true }), run(text[at + 1..])]
+}
+
 pub table ordinal(position: Position) -> Str {
   0 => "1st"
   1 => "2nd"

@@ -10,11 +10,11 @@ with Env = FakeEnv.new(),
   Stdout, Console = FakeStdout.new(),
   Terminal = FakeTerminal.new()
 
-test "a net is cast, Esc quits, and the terminal is put back" {
-  // If the Esc were lost, the program would rightly keep running.
+test "a net is cast, the menu quits, and the terminal is put back" {
+  // If the q were lost, the program would rightly keep running.
   run_as_written()
   Stdin.after(1s, "fish\r")
-  Stdin.after(2s, "\x1b")
+  Stdin.after(2s, "\x1bq")
   expect main() == 0 and Terminal.mode is :normal
   expect Stdout.out.contains("FISH")
 }

@@ -3,28 +3,24 @@ import extra/term_ui as ui
 import extra/tui { Key, Run }
 import ./app { App }
 import ./cast_log
-import ./chase { Clue }
+import ./chase { Chase, Clue }
 import ./loki
 import ./look { capitals, run }
-import ./word
+import ./side_panel
+import ./word { Word }
 
 const log_width = 31
 
 // In a window that's narrower than this, the panels go one above the other.
 const side_by_side_width = 64
 
-const rules = """
-  Loki is a salmon, hiding at a four-letter word. Type a word to cast a net there. You hear how many letters away he is. Then he must change one letter, and you see which.
-
-  Your last {chase.net_count} nets stay in the water and block him. He leaps clear of one that lands on him, so only a dead end will hold him.
-
-  A net within one letter scares him into the word with the fewest ways out. Drive him!
-  """
+// How far Page Up and Page Down scroll. It's small, so that a short window skips nothing.
+const page_rows = 4
 
 pub fn show(edit state: App) {
   ui.intercept_keys(event => event is :key(key, :plain) and press(edit state, key))
 
-  ui.label(" NET THE SALMON WORD", style: look.salmon)
+  title_line(state)
   ui.with_size((columns, _) => {
     if columns >= side_by_side_width {
       ui.row(height: :fill, () => panels(state, :fixed(log_width)))
@@ -38,10 +34,14 @@ pub fn show(edit state: App) {
     if state.chase.outcome is :under_way { prompt(state.typed) }
     ui.styled_text(key_help(state), wraps: false)
   })
+
+  if state.is_menu_open { menu(state) }
 }
 
 // Returns whether the key means anything now.
 fn press(edit state: App, key: Key) -> Bool {
+  if state.is_menu_open { return press_in_menu(edit state, key) }
+
   is_under_way = state.chase.outcome is :under_way
   match key {
     :char(letter) if is_under_way => state.type_letter(letter)
@@ -50,20 +50,57 @@ fn press(edit state: App, key: Key) -> Bool {
       state.cast_typed_word()
       ui.scroll_to(cast_log.list_name, state.chase.clues.size)
     }
+
+    // This isn't Enter or a letter, so that someone who types ahead doesn't miss the route.
+    :char(' ') if not is_under_way => state.begin_again()
     :up => ui.scroll_by(cast_log.list_name, -1)
     :down => ui.scroll_by(cast_log.list_name, 1)
-    :escape => ui.quit()
+    :page_up => ui.scroll_by(side_panel.list_name, -page_rows)
+    :page_down => ui.scroll_by(side_panel.list_name, page_rows)
+    :escape => state.is_menu_open = true
     else => return false
   }
 
   true
 }
 
+fn press_in_menu(edit state: App, key: Key) -> Bool {
+  match key {
+    :char('g' | 'G') if state.chase.outcome is :under_way => state.give_up()
+    :char('q' | 'Q') => ui.quit()
+    :escape => {}
+    else => return false
+  }
+
+  state.is_menu_open = false
+  true
+}
+
+fn menu(state: App) {
+  ui.dialog("menu", "On the bank", width: :fixed(38), () => {
+    if state.chase.outcome is :under_way { menu_item("G", "give up, and see his route") }
+    menu_item("Q", "quit")
+    menu_item("Esc", "back to the river")
+  })
+}
+
+fn menu_item(key: Str, action: Str) {
+  ui.styled_text([run(key.pad_end(5), look.strong), run(action)], wraps: false)
+}
+
+fn title_line(state: App) {
+  ui.row(padding: (1, 0), () => {
+    ui.label("NET THE SALMON WORD", style: look.salmon)
+    ui.spacer()
+    if state.best is some(best) { ui.label("best: {casts(best)}", style: look.faint) }
+  })
+}
+
+fn casts(count: Size) -> Text { count.with_noun("cast", "casts") }
+
 fn panels(state: App, width_of_log: ui.Length) {
   cast_log.show(state.chase, width_of_log)
-  ui.panel("How to play", width: :fill, height: :fill, padding: (1, 0), () => {
-    ui.scroll("rules", takes_focus: false, () => ui.text(rules))
-  })
+  side_panel.show(state)
 }
 
 // Says what has just happened.
@@ -77,14 +114,32 @@ fn news(state: App) -> List<Run> {
     return [run(reason, look.warning), run(" Loki hasn't moved.")]
   }
 
+  if state.chase.revealed_route() is some(route) {
+    return ending(state.chase, route[route.size - 1])
+  }
+
   clue = state.chase.clues.last()
     else return [run("Something silver turns in the water. Cast anywhere to begin.")]
   describe(clue)
 }
 
+fn ending(current: Chase, last_place: Word) -> List<Run> {
+  place = run(capitals(last_place), look.salmon)
+  if current.outcome is :given_up {
+    return [run("Loki laughs, and makes for the sea. He was at "), place, run(".")]
+  }
+
+  [
+    run("Caught in {casts(current.clues.size)}! ", look.success),
+    run("With no way out of "),
+    place,
+    run(", Loki leaps, and you have him by the tail."),
+  ]
+}
+
 fn describe(clue: Clue) -> List<Run> {
   net = run(capitals(clue.net), look.net)
-  changed = clue.changed else return [net, run(" closes the trap.")]
+  changed = clue.changed else panic("he moves in every turn until he's caught")
   landing = if clue.distance == 0 {
     " lands right on him! He leaps clear and bolts"
   } else if loki.is_frightened(clue.distance) {
@@ -110,8 +165,13 @@ fn prompt(typed: Str) {
 
 fn key_help(state: App) -> List<Run> {
   var keys = List<(Str, Str)>()
-  if state.chase.outcome is :under_way { keys.push(("Enter", "cast")) }
-  keys.push(("Esc", "quit"))
-  keys.push(("↑↓", "casts"))
+  if state.chase.outcome is :under_way {
+    keys.push(("Enter", "cast"))
+  } else {
+    keys.push(("Space", "new chase"))
+  }
+
+  keys.push(("Esc", "menu"))
+  keys.push(("↑↓ PgUp PgDn", "scroll"))
   keys.flat_map(((key, action)) => [run(key, look.strong), run(" {action}   ", look.faint)])
 }

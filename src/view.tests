@@ -1,5 +1,10 @@
 // A Session runs the view with no terminal.
+import random
+import ./helpers { sensible_net }
+
+const escape = "\x1b"
 const up = "\x1b[A"
+const page_down = "\x1b[6~"
 
 type Game { state: App, session: ui.Session }
 
@@ -55,4 +60,77 @@ test "the casts can be scrolled back, and a new one comes into view" {
   expect not game.press("fish\r" + "lynx\r".repeat(20)).contains("1  FISH")
   expect game.press(up.repeat(20)).contains("1  FISH")
   expect game.press("onyx\r").contains("22 #ONYX")
+}
+
+// Casts until Loki is caught, and returns the screen.
+fn Game.win(edit self) -> Text {
+  var rng = random.new(1)
+  while @state.chase.outcome is :under_way {
+    net = sensible_net(@state.chase, edit rng)
+    _ = @press("{net.text()}\r")
+  }
+
+  @press("")
+}
+
+fn Game.route(self) -> List<Text> {
+  (@state.chase.revealed_route() else panic("the chase isn't over")).map(place => capitals(place))
+}
+
+// Returns the words in the panel on the right.
+fn side_words(screen: Str) -> List<Text> {
+  var found = List<Text>()
+  for line in screen.lines() {
+    (_, some(side)) = line.cut_text("││") else continue
+    for entry in side.replace("│", " ").words() {
+      if entry.size == 4 and entry.bytes.all(letter => letter is 'A'..='Z') { found.push(entry) }
+    }
+  }
+
+  found
+}
+
+test "a win shows the whole route in order, and typing ahead doesn't dismiss it" {
+  var game = Game.new()
+  screen = game.win()
+  expect screen.contains("Caught in {game.state.chase.clues.size} casts!")
+  expect side_words(screen) == game.route()
+  expect game.press("quit\r\r") == screen
+}
+
+test "Space starts a new chase, and the best score is kept" {
+  var game = Game.new()
+  _ = game.win()
+  first = game.state.chase.clues.size
+  screen = game.press(" ")
+  expect screen.contains("best: {first} casts") and screen.contains("Cast anywhere")
+
+  _ = game.win()
+  best = min(first, game.state.chase.clues.size)
+  expect game.press(" {escape}g").contains("best: {best} casts")
+}
+
+test "giving up shows the route" {
+  var game = Game.new()
+  screen = game.press("fish\rpike\rca{escape}g")
+  route = game.route()
+  expect route.size == 3 and side_words(screen) == route
+  expect screen.contains("He was at {route[2]}.") and screen.contains("to {route[1]}")
+  expect not screen.contains("best") and game.press(" ").contains("_ _ _ _")
+}
+
+test "a long route can be scrolled to its end" {
+  var game = Game.new()
+  screen = game.press("lynx\r".repeat(120) + "{escape}g")
+  route = game.route()
+  expect side_words(screen)[..5] == route[..5] and side_words(screen).size < 121
+  expect side_words(game.press(page_down.repeat(10))).last_items(5) == route[116..]
+}
+
+test "the menu takes the keys until it's closed" {
+  var game = Game.new()
+  expect game.press("fi{escape}sh\r").contains("give up")
+  expect game.press(escape) == screen_after("fi") and not game.session.has_quit()
+  _ = game.press("{escape}q")
+  expect game.session.has_quit()
 }

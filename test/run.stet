@@ -29,7 +29,7 @@ fn main() {
   wait_for(terminal, edit screen, "Cast anywhere")
   terminal.add("fish\r".bytes)
   wait_for(terminal, edit screen, "FISH lands")
-  terminal.add("\x1b".bytes)
+  terminal.add("\x1bq".bytes)
 
   // Read to the end, since it can't end while the terminal's buffer is full.
   while tasks.limit_waits(10s, () => terminal.next()) is not none {}
