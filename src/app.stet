@@ -10,6 +10,7 @@ pub type App {
   pub readonly chase: Chase,
   pub readonly typed: Text = "",
   pub readonly refusal: Refusal? = none,
+  pub shows_hiding_places: Bool = false,
   pub is_menu_open: Bool = false,
   // The fewest casts that have caught him since the program started.
   pub readonly best: Size? = none,

@@ -1,13 +1,18 @@
-// The panel beside the casts. It has the rules during a chase, and Loki's route after one.
+// The panel beside the casts. It has the rules or the hiding places during a chase, and Loki's
+// route after one.
 import extra/term_ui as ui
 import extra/tui { Run }
 import ./app { App }
-import ./chase
+import ./chase { Chase }
 import ./look { capitals, run }
+import ./river
 import ./word { Word }
 
 // The name of the part that scrolls, whatever it shows.
 pub const list_name = "side"
+
+// With more hiding places than this, they're packed into rows without their ways out.
+const max_detailed_places = 30
 
 const rules = """
   Loki is a salmon, hiding at a four-letter word. Type a word to cast a net there. You hear how many letters away he is. Then he must change one letter, and you see which.
@@ -18,17 +23,45 @@ const rules = """
   """
 
 pub fn show(state: App) {
-  if state.chase.revealed_route() is some(route) {
-    scrolling_panel("Loki's route", () => show_route(route))
+  current = state.chase
+  if current.revealed_route() is some(route) {
+    scrolling_panel("route", "Loki's route", () => show_route(route))
+  } else if state.shows_hiding_places {
+    title = current.hiding_places.size.with_noun("hiding place", "hiding places")
+    scrolling_panel("places {current.clues.size}", title, () => show_hiding_places(current))
   } else {
-    scrolling_panel("How to play", () => ui.text(rules))
+    scrolling_panel("rules", "How to play", () => ui.text(rules))
   }
 }
 
-// A panel with a new title starts again from its top.
-fn scrolling_panel(title: Str, children: fn()) {
-  ui.panel(title, width: :fill, height: :fill, padding: (1, 0), () => {
-    ui.component(title, () => ui.scroll(list_name, takes_focus: false, children))
+// The panel goes back to its top whenever `content_name` changes.
+fn scrolling_panel(content_name: Str, title: Str, children: fn()) {
+  ui.panel(title, width: :fill, height: :fill, () => ui.component(content_name, () => {
+    ui.scroll(list_name, takes_focus: false, () => ui.column(padding: (1, 0), children))
+  }))
+}
+
+fn show_hiding_places(current: Chase) {
+  if current.hiding_places.size > max_detailed_places {
+    return ui.text(current.hiding_places.map(place => capitals(place)).join(" "))
+  }
+
+  // The oldest net is lifted before he next moves, so it doesn't close anything here.
+  nets = current.lasting_nets()
+  places = current.hiding_places.map(place => (place, river.ways_out(current.words, place, nets)))
+  ui.label("at    open ways out", style: look.faint)
+  for (place, ways) in places.sorted_by(((_, ways)) => ways.size) { show_place(place, ways) }
+}
+
+fn show_place(place: Word, ways: [Word]) {
+  ui.row(gap: 1, () => {
+    ui.label(capitals(place), style: look.salmon, width: :fixed(4))
+    ui.label("{ways.size}", style: look.faint, align: :right, width: :fixed(2))
+    match ways {
+      [] => ui.text("a dead end: any cast will do", style: look.success, width: :fill)
+      [last] => ui.text("{last.text()}, his last way out", style: look.success, width: :fill)
+      else => ui.text(ways.map(way => way.text()).join(" "), width: :fill)
+    }
   })
 }
 

@@ -45,6 +45,7 @@ fn press(edit state: App, key: Key) -> Bool {
   is_under_way = state.chase.outcome is :under_way
   match key {
     :char(letter) if is_under_way => state.type_letter(letter)
+    :tab if is_under_way => state.shows_hiding_places = not state.shows_hiding_places
     :backspace if is_under_way => state.erase_letter()
     :enter if is_under_way => {
       state.cast_typed_word()
@@ -167,6 +168,7 @@ fn key_help(state: App) -> List<Run> {
   var keys = List<(Str, Str)>()
   if state.chase.outcome is :under_way {
     keys.push(("Enter", "cast"))
+    keys.push(("Tab", if state.shows_hiding_places { "rules" } else { "hiding places" }))
   } else {
     keys.push(("Space", "new chase"))
   }

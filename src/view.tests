@@ -134,3 +134,34 @@ test "the menu takes the keys until it's closed" {
   _ = game.press("{escape}q")
   expect game.session.has_quit()
 }
+
+test "Tab shows the hiding places in place of the rules, and hides them again" {
+  expect screen_after("\t").contains("ABET ABLE") and not screen_after("\t").contains("Drive him!")
+  expect screen_after("fi\t\t") == screen_after("fi")
+}
+
+test "scrolling reaches every hiding place" {
+  var game = Game.new(), seen = Set.of(side_words(game.press("fish\r\t")))
+  expect seen.size < game.state.chase.hiding_places.size
+  for _ in 0..40 { seen.extend(side_words(game.press(page_down))) }
+  expect seen.keys() == game.state.chase.hiding_places.map(place => capitals(place))
+}
+
+test "the list on the screen had Loki's word in it at every turn" {
+  var game = Game.new((200, 80), each(0..4)), rng = random.new(1)
+  var screens: List<Text> = [game.press("\t")]
+  while game.state.chase.outcome is :under_way {
+    net = sensible_net(game.state.chase, edit rng)
+    screens.push(game.press("{net.text()}\r"))
+  }
+
+  route = game.route()
+  for turn, place in route { expect side_words(screens[turn]).has(place) }
+
+  // The list also told the player how to finish.
+  last_net = game.state.chase.clues[route.size - 1].net.text()
+  line = screens[route.size - 1].lines()
+      .first_where(line => line.contains("│ {route[route.size - 1]} "))
+    else ""
+  expect line.contains("1 {last_net}, his last way out") or line.contains("0 a dead end")
+}
