@@ -6,10 +6,14 @@ import ./cast_log
 import ./chase { Chase, Clue }
 import ./loki
 import ./look { capitals, run }
+import ./scene
 import ./side_panel
 import ./word { Word }
 
 const log_width = 31
+
+// The picture of the river is left out if the panels would have fewer rows than this.
+const min_panel_rows = 12
 
 // In a window that's narrower than this, the panels go one above the other.
 const side_by_side_width = 64
@@ -21,7 +25,11 @@ pub fn show(edit state: App) {
   ui.intercept_keys(event => event is :key(key, :plain) and press(edit state, key))
 
   title_line(state)
-  ui.with_size((columns, _) => {
+  ui.with_size((columns, rows) => {
+    if columns >= scene.min_width and rows >= scene.height + min_panel_rows {
+      scene.show(state.chase)
+    }
+
     if columns >= side_by_side_width {
       ui.row(height: :fill, () => panels(state, :fixed(log_width)))
     } else {

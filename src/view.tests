@@ -165,3 +165,56 @@ test "the list on the screen had Loki's word in it at every turn" {
     else ""
   expect line.contains("1 {last_net}, his last way out") or line.contains("0 a dead end")
 }
+
+test "the picture has the standing nets, the newest first, and says which will be lifted" {
+  expect not screen_after("fish\rpike\rcarp\rsole\r").contains("lifting")
+
+  screen = screen_after("fish\rpike\rcarp\rsole\rtuna\rbass\r")
+  nets = screen.lines()[3].words().filter(entry => entry.bytes.all(letter => letter is 'A'..='Z'))
+  expect nets.join(" ") == "BASS TUNA SOLE CARP PIKE"
+  expect screen.contains("lifting")
+}
+
+test "the salmon's word is hidden until the chase is over" {
+  var game = Game.new()
+  expect game.press("fish\r").contains("? ? ? ?")
+  screen = game.win()
+  place = game.route().last() else panic("a route has a start")
+  expect screen.contains(place.char_list().map(letter => "{letter}").join(" "))
+}
+
+test "the water moves" {
+  var game = Game.new()
+  before = game.press("")
+  game.session.advance(1s)
+  expect game.press("") != before
+}
+
+test "a small window leaves out the picture, and can still be played in" {
+  var game = Game.new(each((40, 16), (80, 12)))
+  screen = game.press("fish\r")
+  expect not screen.contains("~") and screen.contains("1 #FISH") and screen.contains("_ _ _ _")
+}
+
+const any_keys = [
+  "a",
+  "Q",
+  "g",
+  "é",
+  " ",
+  "\r",
+  "\t",
+  "\x7f",
+  "fish\r",
+  "lynx\r",
+  escape,
+  "\x1bg",
+  up,
+  page_down,
+]
+
+test "any keys can be pressed in a window of any size" (columns: u8, rows: u8, choices: List<u8>) {
+  var game = Game.new((Int(columns), Int(rows)))
+  for choice in choices { _ = game.press(any_keys[choice % any_keys.size]) }
+  expect game.state.typed.size <= 4
+}
