@@ -1,6 +1,7 @@
 // The state of the interface, and what the player can do to it. There are no ports here.
 import random { Rng }
 import ./chase { Chase }
+import ./river
 import ./word { Word }
 
 // Why Enter didn't cast a net.
@@ -16,6 +17,8 @@ pub type App {
   pub readonly best: Size? = none,
   rng: Rng,
 }
+  // Every chase that's played is in the built-in list.
+  claim @chase.words[..] == river.built_in
 
 pub fn App.new(seed: Int) -> App {
   var rng = random.new(seed)

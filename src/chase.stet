@@ -95,6 +95,7 @@ spec fn Chase.is_closed_by(self, net: Word) -> Bool {
 pub fn Chase.cast(edit self, net: Word, edit rng: Rng) {
   require @outcome is :under_way
 
+  claim never panics
   claim fails == not (old @words).has(net)
   claim if fails { identical(self, old self) }
   claim @words == old @words
