@@ -19,6 +19,23 @@ test "a net is cast, the menu quits, and the terminal is put back" {
   expect Stdout.out.contains("FISH")
 }
 
+// Returns all that the game draws while it's given up after two casts.
+fn drawn_with_seed(seed: Str) -> Text {
+  Env.arguments = ["--seed", seed]
+  Stdout.out.clear()
+  Stdin.after(100ms, "fish\rpike\r\x1bg")
+  Stdin.after(200ms, "\x1bq")
+  _ = main()
+  Stdout.out.utf8_lossy()
+}
+
+test "a seed repeats a chase" {
+  run_as_written()
+  first = drawn_with_seed("7")
+  expect first.contains("Loki's route")
+  expect drawn_with_seed("7") == first and drawn_with_seed("8") != first
+}
+
 test "Ctrl-C isn't a success" {
   run_as_written()
   Stdin.after(1s, "\x03")

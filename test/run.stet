@@ -29,6 +29,17 @@ fn main() {
   wait_for(terminal, edit screen, "Cast anywhere")
   terminal.add("fish\r".bytes)
   wait_for(terminal, edit screen, "FISH lands")
+
+  // Nothing is one letter from lynx, so this chase is long and its hiding places stay many.
+  terminal.add("\t".bytes)
+  for batch in 1..=25 {
+    terminal.add("lynx\r".repeat(20).bytes)
+    wait_for(terminal, edit screen, "{1 + 20 * batch} #LYNX")
+  }
+
+  wait_for(terminal, edit screen, "hiding places ─")
+  terminal.add("\x1bg".bytes)
+  wait_for(terminal, edit screen, "Loki's route")
   terminal.add("\x1bq".bytes)
 
   // Read to the end, since it can't end while the terminal's buffer is full.
