@@ -18,3 +18,6 @@
 - Loki starts at a word with more than five neighbors, so he never starts in a place that nets could close.
 - A word can be cast again. That uses a turn and another of the five nets.
 - There's no limit on casts, and no way to lose but giving up.
+- The ways out that are listed for a hiding place ignore the oldest of five nets, since it's lifted before he next moves.
+- Loki is caught when it's his turn and he can't move. If he swims into a dead end by himself, it takes one more cast.
+- The best score lasts until the program ends. Nothing is saved.
