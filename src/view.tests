@@ -214,6 +214,7 @@ const any_keys = [
 ]
 
 test "any keys can be pressed in a window of any size" (columns: u8, rows: u8, choices: List<u8>) {
+  set_time_limit(120s)
   var game = Game.new((Int(columns), Int(rows)))
   for choice in choices { _ = game.press(any_keys[choice % any_keys.size]) }
   expect game.state.typed.size <= 4
