@@ -1,12 +1,4 @@
-import ./helpers { sensible_net, spell, spell_all }
-
-// Starts Loki at the first of these words, and casts each of the nets.
-fn played(words: Str, nets: Str) -> Chase {
-  list = spell_all(words)
-  var chase = Chase.new(Frozen.of(list), list[0]), rng = random.new(1)
-  for net in spell_all(nets) { chase.cast(net, edit rng) }
-  chase
-}
+import ./helpers { played, sensible_net, spell, spell_all }
 
 test "the distance is measured before Loki moves" {
   chase = played("cold cord word", "word")

@@ -1,4 +1,5 @@
 import random { Rng }
+import extra/tui { Run }
 import ./chase { Chase }
 import ./river
 import ./word { Word }
@@ -6,6 +7,16 @@ import ./word { Word }
 pub fn spell(text: Str) -> Word { Word.parse(text) else panic("that isn't four letters") }
 
 pub fn spell_all(text: Str) -> List<Word> { text.words().map(entry => spell(entry)) }
+
+// Starts Loki at the first of these words, and casts each of the nets.
+pub fn played(words: Str, nets: Str) -> Chase {
+  list = spell_all(words)
+  var chase = Chase.new(Frozen.of(list), list[0]), rng = random.new(1)
+  for net in spell_all(nets) { chase.cast(net, edit rng) }
+  chase
+}
+
+pub fn plain_text(runs: [Run]) -> Text { runs.map(run => run.text).join("") }
 
 // Plays as a person with the list of hiding places might. It casts at the narrowest place to
 // frighten him, and closes that place's ways out when there are only one or two.

@@ -1,6 +1,6 @@
 // A Session runs the view with no terminal.
 import random
-import ./helpers { sensible_net }
+import ./helpers { plain_text, sensible_net, spell }
 
 const escape = "\x1b"
 const up = "\x1b[A"
@@ -42,6 +42,19 @@ test "a cast shows its distance and the position that changed" {
   pattern = ["◆··· 1st", "·◆·· 2nd", "··◆· 3rd", "···◆ 4th"][changed]
   expect screen.contains("1 #FISH  {clue.distance} away  {pattern}")
   expect screen.contains("FISH lands {clue.distance} letters away") and screen.contains("_ _ _ _")
+}
+
+test "the sentence about a cast is right for every distance and position" {
+  (distance, landing) = each(
+    (0, "right on him! He leaps clear and bolts"),
+    (1, "1 letter away. He bolts in fright"),
+    (2, "2 letters away. He slips on"),
+    (3, "3 letters away. He slips on"),
+    (4, "4 letters away. He slips on"),
+  )
+  (changed, ordinal) = each((0, "1st"), (1, "2nd"), (2, "3rd"), (3, "4th"))
+  expect plain_text(describe(Clue { net: spell("fish"), distance, changed }))
+    == "FISH lands {landing}, changing his {ordinal} letter."
 }
 
 test "a mistyped word isn't a turn, and doesn't change what Loki does next" {

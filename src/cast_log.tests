@@ -1,0 +1,28 @@
+import ./helpers { plain_text, played }
+
+fn rows(current: Chase) -> List<Text> {
+  List.filled_by(current.clues.size, turn => plain_text(row(current, turn)))
+}
+
+// Loki starts at cold, and has just one way out.
+test "a row is right for every distance and position" {
+  (net, landing) = each(
+    ("cold", "COLD  0 away"),
+    ("gold", "GOLD  1 away"),
+    ("golf", "GOLF  2 away"),
+    ("gulf", "GULF  3 away"),
+    ("fish", "FISH  4 away"),
+  )
+  (way, move) =
+    each(("bold", "◆··· 1st"), ("culd", "·◆·· 2nd"), ("cord", "··◆· 3rd"), ("colt", "···◆ 4th"))
+  expect rows(played("cold {way} {net}", net)) == ["  1 #{landing}  {move}"]
+}
+
+test "once he's caught, each row says where he went" {
+  expect rows(played("cold cord word wore lynx", "lynx cold cord word")) == [
+    "  1 #LYNX  4 away  to CORD",
+    "  2 #COLD  1 away  to WORD",
+    "  3 #CORD  1 away  to WORE",
+    "  4 #WORD  1 away  caught!",
+  ]
+}
