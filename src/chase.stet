@@ -82,6 +82,19 @@ pub fn Chase.latest_nets(self, count: Size) -> List<Word> {
 // Returns the nets that will still be standing after another cast.
 pub fn Chase.lasting_nets(self) -> List<Word> { @latest_nets(net_count - 1) }
 
+// Returns the words that he could swim to from `place`, unless the next net lands on them. The
+// oldest of five nets is lifted before he next moves, so it doesn't close anything here.
+pub fn Chase.ways_out(self, place: Word) -> List<Word> {
+  claim every to: Word {
+    result.has(to)
+      == (@words.has(to)
+        and letters_apart(place, to) == 1
+        and every turn, clue in @clues { @clues.size - turn > 4 or clue.net != to })
+  }
+
+  river.ways_out(@words, place, @lasting_nets())
+}
+
 // Whether casting `net` next leaves Loki with nowhere to go.
 spec fn Chase.is_closed_by(self, net: Word) -> Bool {
   every to in @words {
@@ -108,6 +121,13 @@ pub fn Chase.cast(edit self, net: Word, edit rng: Rng) {
 
   claim if succeeds {
     @outcome == if (old self).is_closed_by(net) { Outcome.caught } else { Outcome.under_way }
+  }
+
+  // The listed ways out never mislead. At a dead end any cast catches him, with one way left only a
+  // net there does, and with more, none does.
+  claim if succeeds {
+    (@outcome is :caught)
+      == every way in (old self).ways_out((old @route)[(old @route).size - 1]) { way == net }
   }
 
   if not @words.has(net) { fail NotInRiver { word: net } }

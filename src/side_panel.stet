@@ -5,7 +5,6 @@ import extra/tui { Run }
 import ./app { App }
 import ./chase { Chase }
 import ./look { capitals, run }
-import ./river
 import ./word { Word }
 
 // The name of the part that scrolls, whatever it shows.
@@ -46,9 +45,7 @@ fn show_hiding_places(current: Chase) {
     return ui.text(current.hiding_places.map(place => capitals(place)).join(" "))
   }
 
-  // The oldest net is lifted before he next moves, so it doesn't close anything here.
-  nets = current.lasting_nets()
-  places = current.hiding_places.map(place => (place, river.ways_out(current.words, place, nets)))
+  places = current.hiding_places.map(place => (place, current.ways_out(place)))
   ui.label("at    open ways out", style: look.faint)
   for (place, ways) in places.sorted_by(((_, ways)) => ways.size) { show_place(place, ways) }
 }

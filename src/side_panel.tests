@@ -1,0 +1,39 @@
+import ./helpers { played }
+
+// Returns the lines that list the hiding places, below their heading.
+fn listed(current: Chase) -> List<Text> {
+  var session = ui.Session.new((60, 12))
+  frame =
+    session.render((edit provider) => with ui.View = edit provider { show_hiding_places(current) })
+  frame.text().lines()[1..].map(line => "{line.trim_end()}").filter(line => not line.is_empty())
+}
+
+// He shuttles between cold and cord. Only cord leads to word, and nothing leads to lynx.
+const backwater = "cold cord word lynx"
+
+test "a net closes a listed way out until it's the oldest of five" {
+  expect listed(played(backwater, "word")) == ["CORD  1 cold, his last way out"]
+  expect listed(played(backwater, "word lynx lynx")) == ["CORD  1 cold, his last way out"]
+  expect listed(played(backwater, "lynx word lynx lynx lynx")) == ["CORD  1 cold, his last way out"]
+  expect listed(played(backwater, "word lynx lynx lynx lynx")) == ["CORD  2 cold word"]
+}
+
+test "a place isn't called a dead end if its only net is about to be lifted" {
+  // He has to swim on down this stream, from cold to the end at wise.
+  stream = "cold cord word wore wire wise lynx"
+  expect listed(played(stream, "cold cord word wore wire"))
+    == ["WISE  0 a dead end: any cast will do"]
+
+  // Here he ends up between two nets, but the one at word is the oldest of five.
+  expect listed(played("word wore wire lynx", "word lynx lynx lynx wire"))
+    == ["WORE  1 word, his last way out"]
+}
+
+test "the places with the fewest ways out come first" {
+  expect listed(played(backwater, "")) == [
+    "LYNX  0 a dead end: any cast will do",
+    "COLD  1 cord, his last way out",
+    "WORD  1 cord, his last way out",
+    "CORD  2 cold word",
+  ]
+}
