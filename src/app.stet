@@ -20,6 +20,29 @@ pub type App {
   // Every chase that's played is in the built-in list.
   claim @chase.words[..] == river.built_in
 
+  // What's typed is the start of a word.
+  claim @typed.size <= 4 and every letter in @typed.bytes { 'a' <= letter <= 'z' }
+
+  // A chase that's under way is never replaced or rewritten.
+  claim every method {
+    if (old @chase).outcome is :under_way { @chase.continues(old @chase) }
+  }
+
+// Whether nothing has happened in the game since `earlier`, and Loki's luck is as it was.
+pub spec fn App.has_same_game(self, earlier: App) -> Bool {
+  identical(@chase, earlier.chase) and identical(@rng, earlier.rng) and @best == earlier.best
+}
+
+// Whether this is `earlier` after Enter. If what was typed is in the list, that very word has been
+// cast. Anything else has been refused, at no cost.
+pub spec fn App.has_entered_word(self, earlier: App) -> Bool {
+  if river.built_in.first_where(net => net.is_spelled(earlier.typed)) is some(net) {
+    @refusal is none and @typed.is_empty() and @chase.is_one_cast_after(earlier.chase, net)
+  } else {
+    @refusal is not none and @has_same_game(earlier)
+  }
+}
+
 pub fn App.new(seed: Int) -> App {
   var rng = random.new(seed)
   App { chase: Chase.begin(edit rng), rng }
@@ -27,6 +50,13 @@ pub fn App.new(seed: Int) -> App {
 
 // Anything but a letter from A to Z is ignored, as is a fifth letter.
 pub fn App.type_letter(edit self, key: Char) {
+  claim @has_same_game(old self)
+  claim if key is 'a'..='z' | 'A'..='Z' and (old @typed).size < 4 {
+    @typed.bytes == (old @typed).bytes + [u8(Int(key)).lower_ascii()]
+  } else {
+    @typed == old @typed
+  }
+
   letter = key.lower_ascii()
   if letter is 'a'..='z' and @typed.size < word.length {
     @typed.push_char(letter)
@@ -35,6 +65,9 @@ pub fn App.type_letter(edit self, key: Char) {
 }
 
 pub fn App.erase_letter(edit self) {
+  claim @has_same_game(old self)
+  claim @typed.bytes == (old @typed).bytes[..max((old @typed).size - 1, 0)]
+
   _ = @typed.pop()
   @refusal = none
 }
@@ -42,8 +75,19 @@ pub fn App.erase_letter(edit self) {
 pub fn App.cast_typed_word(edit self) {
   require @chase.outcome is :under_way
 
-  // A refused word isn't a turn.
-  claim if @refusal is not none { identical(@chase, old @chase) }
+  claim never panics
+  claim @has_entered_word(old self)
+
+  // The reason that's given for a refusal is true.
+  claim (@refusal == :too_short) == ((old @typed).size < 4)
+  claim if @refusal is some(:unknown(net)) { net.is_spelled(old @typed) }
+
+  // Only a win can improve the best score.
+  claim if @chase.outcome is :caught {
+    @best is some(best) and best == min(@chase.clues.size, (old @best) else @chase.clues.size)
+  } else {
+    @best == old @best
+  }
 
   net = Word.parse(@typed) else {
     @refusal = :too_short
@@ -62,6 +106,8 @@ pub fn App.cast_typed_word(edit self) {
 pub fn App.give_up(edit self) {
   require @chase.outcome is :under_way
 
+  claim @chase.outcome is :given_up and @chase.clues == (old @chase).clues and @best == old @best
+
   @chase.give_up()
   @typed.clear()
   @refusal = none
@@ -69,6 +115,8 @@ pub fn App.give_up(edit self) {
 
 pub fn App.begin_again(edit self) {
   require @chase.outcome is not :under_way
+
+  claim @chase.outcome is :under_way and @chase.clues.is_empty() and @best == old @best
 
   @chase = Chase.begin(edit @rng)
 }

@@ -48,6 +48,11 @@ pub type Chase {
   // The hiding places include the true one.
   claim @hiding_places.has(@route[@route.size - 1])
 
+  // The past is never rewritten, and a chase that's over stays as it ended.
+  claim every method {
+    if (old @outcome) is :under_way { @continues(old self) } else { identical(self, old self) }
+  }
+
 pub fn Chase.new(take words: Frozen<List<Word>>, start: Word) -> Chase {
   require words.has(start)
 
@@ -104,24 +109,29 @@ spec fn Chase.is_closed_by(self, net: Word) -> Bool {
   }
 }
 
+// Whether this is the chase that `earlier` was, perhaps some turns later.
+pub spec fn Chase.continues(self, earlier: Chase) -> Bool {
+  @words == earlier.words
+    and earlier.route.is_prefix_of(@route)
+    and earlier.clues.is_prefix_of(@clues)
+}
+
+// Whether this is `earlier` after one more turn, in which `net` was cast.
+pub spec fn Chase.is_one_cast_after(self, earlier: Chase, net: Word) -> Bool {
+  @continues(earlier)
+    and @clues.size == earlier.clues.size + 1
+    and @clues[earlier.clues.size].net == net
+    and @outcome == if earlier.is_closed_by(net) { Outcome.caught } else { Outcome.under_way }
+}
+
 // Plays one turn: the net lands, and Loki moves if he can.
 pub fn Chase.cast(edit self, net: Word, edit rng: Rng) {
   require @outcome is :under_way
 
   claim never panics
   claim fails == not (old @words).has(net)
-  claim if fails { identical(self, old self) }
-  claim @words == old @words
-
-  // The past is never rewritten.
-  claim @route.size >= (old @route).size and @route[..(old @route).size] == old @route
-  claim if succeeds {
-    @clues.last() is some(clue) and clue.net == net and @clues == old @clues + [clue]
-  }
-
-  claim if succeeds {
-    @outcome == if (old self).is_closed_by(net) { Outcome.caught } else { Outcome.under_way }
-  }
+  claim if fails { identical(self, old self) and identical(rng, old rng) }
+  claim if succeeds { @is_one_cast_after(old self, net) }
 
   // The listed ways out never mislead. At a dead end any cast catches him, with one way left only a
   // net there does, and with more, none does.

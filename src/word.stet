@@ -9,13 +9,22 @@ type Letter = u8 where 'a' <= it <= 'z'
 
 pub data Word { letters: [Letter; 4] }
 
+pub spec fn Word.is_spelled(self, text: [u8]) -> Bool {
+  text.size == 4 and every at in 0..4 { text[at] == @letters[at] }
+}
+
 // Returns none unless the text is exactly four lower-case letters.
 pub fn Word.parse(text: [u8]) -> Word? {
+  claim (result is not none) == (text.size == 4 and every letter in text { 'a' <= letter <= 'z' })
+  claim if result is some(word) { word.is_spelled(text) }
+
   [a, b, c, d] = text else return none
   Word { letters: [try Letter.of(a), try Letter.of(b), try Letter.of(c), try Letter.of(d)] }
 }
 
 pub fn Word.text(self) -> Text {
+  claim @is_spelled(result)
+
   var text = ""
   for letter in @letters { text.push(letter) }
   text
