@@ -6,6 +6,7 @@ import ./cast_log
 import ./chase { Chase, Clue }
 import ./loki
 import ./look { capitals, run }
+import ./river
 import ./scene
 import ./side_panel
 import ./word { Word }
@@ -22,6 +23,10 @@ const side_by_side_width = 64
 const page_rows = 4
 
 pub fn show(edit state: App) {
+  // Drawing changes nothing, and no key undoes a chase that's under way.
+  claim if press never called { identical(state, old state) }
+  claim if (old state).chase.outcome is :under_way { state.chase.continues((old state).chase) }
+
   ui.intercept_keys(event => event is :key(key, :plain) and press(edit state, key))
 
   title_line(state)
@@ -48,6 +53,20 @@ pub fn show(edit state: App) {
 
 // Returns whether the key means anything now.
 fn press(edit state: App, key: Key) -> Bool {
+  spec was = old state
+  spec was_under_way = was.chase.outcome is :under_way
+
+  // Only three keys touch the game: Enter, G in the menu, and Space once the chase is over.
+  claim if key is :enter and was_under_way and not was.is_menu_open {
+    state.has_entered_word(was)
+  } else if key is :char('g' | 'G') and was_under_way and was.is_menu_open {
+    state.chase.outcome is :given_up and state.chase.continues(was.chase)
+  } else if key is :char(' ') and not was_under_way and not was.is_menu_open {
+    state.chase.outcome is :under_way and state.chase.clues.is_empty()
+  } else {
+    state.has_same_game(was)
+  }
+
   if state.is_menu_open { return press_in_menu(edit state, key) }
 
   is_under_way = state.chase.outcome is :under_way
@@ -184,4 +203,21 @@ fn key_help(state: App) -> List<Run> {
   keys.push(("Esc", "menu"))
   keys.push(("↑↓ PgUp PgDn", "scroll"))
   keys.flat_map(((key, action)) => [run(key, look.strong), run(" {action}   ", look.faint)])
+}
+
+// Nothing calls this. It's here to prove that typing any word in the list, and then Enter, casts
+// it.
+pub fn casts_what_is_typed(edit state: App, net: Word) -> ProofOnly<Bool> {
+  require state.chase.outcome is :under_way and not state.is_menu_open and state.typed.is_empty()
+  require river.built_in.has(net)
+
+  claim result
+
+  spec before = state.chase
+  _ = press(edit state, :char(Char(net.letters[0])))
+  _ = press(edit state, :char(Char(net.letters[1])))
+  _ = press(edit state, :char(Char(net.letters[2])))
+  _ = press(edit state, :char(Char(net.letters[3])))
+  _ = press(edit state, :enter)
+  proof_only(state.chase.is_one_cast_after(before, net))
 }

@@ -4,6 +4,8 @@ import ./helpers { plain_text, sensible_net, spell }
 
 const escape = "\x1b"
 const up = "\x1b[A"
+const down = "\x1b[B"
+const page_up = "\x1b[5~"
 const page_down = "\x1b[6~"
 
 type Game { state: App, session: ui.Session }
@@ -66,6 +68,13 @@ test "a mistyped word isn't a turn, and doesn't change what Loki does next" {
 test "the last five nets are marked as standing" {
   screen = screen_after("fish\rpike\rcarp\rsole\rtuna\rbass\r")
   expect screen.contains("1  FISH") and screen.contains("2 #PIKE") and screen.contains("6 #BASS")
+}
+
+test "the arrows and the page keys scroll both ways" {
+  var game = Game.new()
+  screen = game.press("fish\r" + "lynx\r".repeat(20) + "\t")
+  expect game.press(up) != screen and game.press(down) == screen
+  expect game.press(page_down) != screen and game.press(page_up) == screen
 }
 
 test "the casts can be scrolled back, and a new one comes into view" {
