@@ -1,4 +1,6 @@
 // One chase: where Loki has been, the nets that were cast, and what the player was told.
+part chase_proofs
+
 import random { Rng }
 import ./hiding
 import ./loki
@@ -48,10 +50,31 @@ pub type Chase {
   // The hiding places include the true one.
   claim @hiding_places.has(@route[@route.size - 1])
 
+  // During the chase, the hiding places are just the words that fit the clues, in the list's order.
+  claim if @outcome is :under_way {
+    @hiding_places == @words.filter(place => fits_clues(@words, @clues, place))
+  }
+
   // The past is never rewritten, and a chase that's over stays as it ended.
   claim every method {
     if (old @outcome) is :under_way { @continues(old self) } else { identical(self, old self) }
   }
+
+// Whether some route that ends at `place` would have given these clues.
+spec fn fits_clues(words: [Word], clues: [Clue], place: Word) -> Bool {
+  claim if result { words.has(place) }
+
+  clue = clues.last() else return words.has(place)
+  words.has(place)
+    and (every turn, cast in clues { clues.size - turn > 5 or cast.net != place })
+    and clue.changed is some(at)
+    and any from in words {
+      fits_clues(words, clues[..clues.size - 1], from)
+        and letters_apart(clue.net, from) == clue.distance
+        and letters_apart(from, place) == 1
+        and from.letters[at] != place.letters[at]
+    }
+}
 
 pub fn Chase.new(take words: Frozen<List<Word>>, start: Word) -> Chase {
   require words.has(start)
@@ -151,6 +174,7 @@ pub fn Chase.cast(edit self, net: Word, edit rng: Rng) {
     @hiding_places = hiding.after_move(@words, places, changed, nets)
     @clues.push(Clue { net, distance, changed })
     @route.push(next)
+    proof keeps_fitting_clues(@words, old @clues, @clues, nets, places, @hiding_places)
   } else {
     // His word is no secret any more.
     @hiding_places = [here]
@@ -172,4 +196,12 @@ pub fn Chase.revealed_route(self) -> List<Word>? {
   claim if @outcome is :under_way { result is none } else { result == some(@route) }
 
   if @outcome is :under_way { none } else { @route }
+}
+
+// Two chases that are under way and gave the same clues differ in nothing but their private routes.
+pub proof fn clues_are_all_that_shows(a: Chase, b: Chase) {
+  require a.outcome is :under_way and b.outcome is :under_way
+  require identical(a.words, b.words) and a.clues == b.clues
+
+  claim identical(Chase { ..a, route: b.route }, b)
 }

@@ -19,5 +19,8 @@ pub fn after_move(words: [Word], places: [Word], changed: Position, nets: [Word]
       })
   }
 
+  // They're in the order of `words`.
+  claim result == words.filter(to => result.has(to))
+
   words.filter(to => not nets.has(to) and places.any(from => from.changed_position(to) == changed))
 }
