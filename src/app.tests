@@ -18,3 +18,6 @@ test "Loki's wandering is drawn afresh in each turn" {
   // That's of 200 moves.
   expect 10 <= turns_back <= 40
 }
+
+// Returns an app that's in the middle of this chase.
+pub fn resumed(take chase: Chase, seed: Int) -> App { App { chase, rng: random.new(seed) } }

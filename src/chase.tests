@@ -106,3 +106,26 @@ test "a sensible player usually wins in 10 to 25 casts" {
 
   expect 10 <= lengths.sorted()[10] <= 25
 }
+
+// Returns the chase as it would be if Loki had swum some other route with the same clues, and were
+// now at `end`.
+pub fn rerouted(chase: Chase, end: Word, edit rng: Rng) -> Chase {
+  var places: List<List<Word>> = [copy chase.words[..]]
+  for turn, clue in chase.clues {
+    changed = clue.changed else panic("the chase is over")
+    nets = chase.clues[..turn + 1].last_items(5).map(cast => cast.net)
+    near = hiding.at_distance(places[turn], clue.net, clue.distance)
+    places.push(hiding.after_move(chase.words, near, changed, nets))
+  }
+
+  var route: List<Word> = [end]
+  for turn, clue in reverse chase.clues {
+    sources = places[turn].filter(
+      from => from.distance(clue.net) == clue.distance
+        and from.changed_position(route[0]) == clue.changed
+    )
+    route.insert(0, rng.choice(sources) else panic("no route with these clues ends there"))
+  }
+
+  Chase { ..chase, route }
+}

@@ -1,25 +1,6 @@
-// A Session runs the view with no terminal.
 import random
+import ./game { Game, down, escape, page_down, page_up, up }
 import ./helpers { plain_text, sensible_net, spell }
-
-const escape = "\x1b"
-const up = "\x1b[A"
-const down = "\x1b[B"
-const page_up = "\x1b[5~"
-const page_down = "\x1b[6~"
-
-type Game { state: App, session: ui.Session }
-
-fn Game.new(size: (Int, Int) = (80, 24), seed: Int = 5) -> Game {
-  Game { state: App.new(seed), session: ui.Session.new(size) }
-}
-
-// Types the keys, and returns the text on the screen.
-fn Game.press(edit self, keys: Str) -> Text {
-  @session.send_keys(keys, uses_alt: false)
-  edit state = @state
-  @session.render((edit provider) => with ui.View = edit provider { show(edit state) }).text()
-}
 
 fn screen_after(keys: Str) -> Text {
   var game = Game.new()
@@ -82,21 +63,6 @@ test "the casts can be scrolled back, and a new one comes into view" {
   expect not game.press("fish\r" + "lynx\r".repeat(20)).contains("1  FISH")
   expect game.press(up.repeat(20)).contains("1  FISH")
   expect game.press("onyx\r").contains("22 #ONYX")
-}
-
-// Casts until Loki is caught, and returns the screen.
-fn Game.win(edit self) -> Text {
-  var rng = random.new(1)
-  while @state.chase.outcome is :under_way {
-    net = sensible_net(@state.chase, edit rng)
-    _ = @press("{net.text()}\r")
-  }
-
-  @press("")
-}
-
-fn Game.route(self) -> List<Text> {
-  (@state.chase.revealed_route() else panic("the chase isn't over")).map(place => capitals(place))
 }
 
 // Returns the words in the panel on the right.

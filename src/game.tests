@@ -1,0 +1,45 @@
+// Lets a test play the game by its keys. A Session runs the view with no terminal.
+import random
+import extra/term_ui as ui
+import extra/tui { Frame }
+import ./app { App }
+import ./helpers { sensible_net }
+import ./look { capitals }
+import ./view
+
+pub const escape = "\x1b"
+pub const up = "\x1b[A"
+pub const down = "\x1b[B"
+pub const page_up = "\x1b[5~"
+pub const page_down = "\x1b[6~"
+
+pub data Game { state: App, session: ui.Session }
+
+pub fn Game.new(size: (Int, Int) = (80, 24), seed: Int = 5) -> Game {
+  Game { state: App.new(seed), session: ui.Session.new(size) }
+}
+
+// Types the keys, and returns the screen with its styles and cursor.
+pub fn Game.frame_after(edit self, keys: Str) -> Frame {
+  @session.send_keys(keys, uses_alt: false)
+  edit state = @state
+  @session.render((edit provider) => with ui.View = edit provider { view.show(edit state) })
+}
+
+// Types the keys, and returns the text on the screen.
+pub fn Game.press(edit self, keys: Str) -> Text { @frame_after(keys).text() }
+
+// Casts until Loki is caught, and returns the screen.
+pub fn Game.win(edit self) -> Text {
+  var rng = random.new(1)
+  while @state.chase.outcome is :under_way {
+    net = sensible_net(@state.chase, edit rng)
+    _ = @press("{net.text()}\r")
+  }
+
+  @press("")
+}
+
+pub fn Game.route(self) -> List<Text> {
+  (@state.chase.revealed_route() else panic("the chase isn't over")).map(place => capitals(place))
+}
