@@ -1,0 +1,124 @@
+// What the player is told is true. Each screen of a chase is checked against the route that's
+// revealed at its end, by a model that works on plain text and shares nothing with the game.
+import random
+import extra/tui { Frame }
+import ./game { Game }
+import ./helpers { plain_text, sensible_net }
+
+const word_file: [u8] = embed "words.txt"
+const all_words: List<Text> = word_file.words().map(entry => entry.utf8_lossy().upper_ascii())
+
+const ordinals = ["1st", "2nd", "3rd", "4th"]
+
+// `frames[turn]` was on the screen after that many casts, while Loki was at `route[turn]`.
+data Played { nets: List<Text>, route: List<Text>, frames: List<Frame> }
+
+// Wins a chase with the hiding places on show, in a window that's large enough for everything.
+fn play(seed: Int) -> Played {
+  var game = Game.new((200, 120), seed), rng = random.new(1), nets = List<Text>()
+  var frames: List<Frame> = [game.frame_after("\t")]
+  while game.state.chase.outcome is :under_way {
+    net = sensible_net(game.state.chase, edit rng).text().upper_ascii()
+    nets.push(net)
+    frames.push(game.frame_after("{net}\r"))
+  }
+
+  Played { nets, route: game.route(), frames }
+}
+
+fn apart(a: Str, b: Str) -> Int { [0, 1, 2, 3].count(at => a[at] != b[at]) }
+
+fn Played.distance(self, turn: Int) -> Int { apart(@nets[turn], @route[turn]) }
+
+fn Played.changed(self, turn: Int) -> Int {
+  [0, 1, 2, 3].find_where(at => @route[turn][at] != @route[turn + 1][at]) else panic("he moved")
+}
+
+// Returns what's in the two panels, a line at a time, with single spaces between the words.
+fn panels(frame: Frame) -> (List<Text>, List<Text>) {
+  var left = List<Text>(), right = List<Text>()
+  for line in frame.text().lines() {
+    (log, some(side)) = line.cut_text("││") else continue
+    left.push(log.replace("│", "").words().list().join(" "))
+    right.push(side.replace("│", "").words().list().join(" "))
+  }
+
+  (left.filter(line => not line.is_empty()), right.filter(line => not line.is_empty()))
+}
+
+fn check_log(played: Played, casts: Int) {
+  rows = List.filled_by(casts, turn => {
+    mark = if turn >= casts - 5 { "#" } else { "" }
+    move = ["◆··· 1st", "·◆·· 2nd", "··◆· 3rd", "···◆ 4th"][played.changed(turn)]
+    "{turn + 1} {mark}{played.nets[turn]} {played.distance(turn)} away {move}"
+  })
+
+  expect panels(played.frames[casts]).0[1..] == rows
+}
+
+fn check_sentence(played: Played, turn: Int) {
+  sentence =
+    played.frames[turn + 1].text().lines().first_where(line => line.contains(" lands ")) else ""
+  distance = played.distance(turn)
+  landing = if distance == 0 { "right on him" } else { "{distance} letter" }
+  expect sentence.trim().starts_with("{played.nets[turn]} lands {landing}")
+  expect sentence.trim().ends_with("changing his {ordinals[played.changed(turn)]} letter.")
+}
+
+// The salmon has a question mark for each letter, and the one that changed is in reverse video.
+fn check_salmon(played: Played, turn: Int) {
+  marks = played.frames[turn + 1].runs()[3].filter(run => run.text == "?")
+  expect marks.map(mark => mark.style.reverse)
+    == List.filled_by(4, at => at == played.changed(turn))
+}
+
+// Returns whether the list was short enough to have the ways out.
+fn check_hiding_places(played: Played, casts: Int) -> Bool {
+  lines = panels(played.frames[casts]).1
+  has_ways = lines[0] == "at open ways out"
+  places = if has_ways {
+    lines[1..].map(line => "{line[..4]}")
+  } else {
+    lines.flat_map(line => line.words().map(place => "{place}"))
+  }
+
+  expect places.has(played.route[casts]) and has_ways == (places.size <= 30)
+  expect played.frames[casts].text().contains(" {places.size.with_commas()} hiding place")
+  if not has_ways { return false }
+
+  // Four nets will still be standing beside the next one.
+  lasting = played.nets[..casts].last_items(4)
+  for at, place in places {
+    ways = all_words.filter(to => apart(place, to) == 1 and not lasting.has(to))
+    advice = match ways {
+      [] => "a dead end: any cast will do"
+      [last] => "{last.lower_ascii()}, his last way out"
+      else => ways.join(" ").lower_ascii()
+    }
+
+    expect lines[1 + at] == "{place} {ways.size} {advice}"
+  }
+
+  true
+}
+
+test "every screen of a chase agrees with the route that's revealed" {
+  set_time_limit(120s)
+  played = play(each(0..4))
+  var short_lists = 0
+  for casts in 0..played.route.size {
+    check_log(played, casts)
+    if check_hiding_places(played, casts) { short_lists += 1 }
+    if casts > 0 {
+      check_sentence(played, casts - 1)
+      check_salmon(played, casts - 1)
+    }
+  }
+
+  expect short_lists > 0
+
+  ending = played.frames[played.nets.size].text()
+  expect ending.contains(
+    "Caught in {played.nets.size} casts! With no way out of {played.route[played.route.size - 1]},"
+  )
+}
