@@ -89,6 +89,7 @@ pub fn Chase.begin(edit rng: Rng) -> Chase {
   claim result.words[..] == river.built_in
     and result.outcome is :under_way
     and result.clues.is_empty()
+  claim river.way_count(river.built_in, result.route[0], []) > 5
 
   loop {
     start = rng.choice(river.built_in) else panic("the built-in list has words")
@@ -147,6 +148,19 @@ pub spec fn Chase.is_one_cast_after(self, earlier: Chase, net: Word) -> Bool {
     and @outcome == if earlier.is_closed_by(net) { Outcome.caught } else { Outcome.under_way }
 }
 
+// Whether his latest move was to the narrowest water that he could reach. He counts all five nets.
+spec fn Chase.has_bolted(self) -> Bool {
+  if @route.size < 2 { return false }
+
+  (from, to) = (@route[@route.size - 2], @route[@route.size - 1])
+  nets = @clues[max(@clues.size - 5, 0)..].map(clue => clue.net)
+  every other in @words {
+    letters_apart(from, other) != 1
+      or nets.has(other)
+      or river.way_count(@words, to, nets) <= river.way_count(@words, other, nets)
+  }
+}
+
 // Plays one turn: the net lands, and Loki moves if he can.
 pub fn Chase.cast(edit self, net: Word, edit rng: Rng) {
   require @outcome is :under_way
@@ -161,6 +175,11 @@ pub fn Chase.cast(edit self, net: Word, edit rng: Rng) {
   claim if succeeds {
     (@outcome is :caught)
       == every way in (old self).ways_out((old @route)[(old @route).size - 1]) { way == net }
+  }
+
+  // When he's said to bolt, he has gone to an open word with the fewest ways out.
+  claim if succeeds and @outcome is :under_way and @clues[@clues.size - 1].distance <= 1 {
+    @has_bolted()
   }
 
   if not @words.has(net) { fail NotInRiver { word: net } }

@@ -1,6 +1,6 @@
 // How Loki chooses where to swim.
 import random { Rng }
-import ./river
+import ./river { way_count }
 import ./word { Word, letters_apart }
 
 // A net that lands this near to him, or nearer, frightens him.
@@ -19,6 +19,15 @@ pub fn next_word(words: [Word], here: Word, nets: [Word], distance: Int, edit rn
     every to in words { letters_apart(here, to) != 1 or nets.has(to) }
   }
 
+  // After a net within one letter, no open word has fewer ways out than the one that he takes.
+  claim if distance <= 1 and result is some(to) {
+    every other in words {
+      letters_apart(here, other) != 1
+        or nets.has(other)
+        or way_count(words, to, nets) <= way_count(words, other, nets)
+    }
+  }
+
   ways = river.ways_out(words, here, nets)
   rng.choice(if is_frightened(distance) { narrowest(words, ways, nets) } else { ways })
 }
@@ -27,9 +36,16 @@ pub fn next_word(words: [Word], here: Word, nets: [Word], distance: Int, edit rn
 fn narrowest(words: [Word], ways: [Word], nets: [Word]) -> List<Word> {
   claim result.is_empty() == ways.is_empty()
   claim every way in result { ways.has(way) }
+  claim every way in result {
+    every other in ways { way_count(words, way, nets) <= way_count(words, other, nets) }
+  }
 
   var best = List<Word>(), fewest = 0
-  for way in ways {
+  for at, way in ways {
+    invariant best.is_empty() == (at == 0)
+    invariant every kept in best { ways.has(kept) and way_count(words, kept, nets) == fewest }
+    invariant every other in ways[..at] { fewest <= way_count(words, other, nets) }
+
     exits = river.ways_out(words, way, nets).size
     if best.is_empty() or exits < fewest {
       (best, fewest) = ([way], exits)

@@ -10,11 +10,18 @@ pub fn parse(text: [u8]) -> List<Word> {
   text.words().map(entry => Word.parse(entry) else panic("a word must be four lower-case letters"))
 }
 
+// How many words are one letter from `from` and have no net on them.
+pub spec fn way_count(words: [Word], from: Word, nets: [Word]) -> Int {
+  words.count(to => letters_apart(from, to) == 1 and not nets.has(to))
+}
+
 // Returns the words one letter from `from` that have no net on them.
 pub fn ways_out(words: [Word], from: Word, nets: [Word]) -> List<Word> {
   claim every to: Word {
     result.has(to) == (words.has(to) and letters_apart(from, to) == 1 and not nets.has(to))
   }
+
+  claim result.size == way_count(words, from, nets)
 
   words.filter(to => from.distance(to) == 1 and not nets.has(to))
 }
