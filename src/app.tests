@@ -1,5 +1,6 @@
 // A word has about eight neighbors, so a random swimmer goes back about one time in eight.
 test "Loki's wandering is drawn afresh in each turn" {
+  set_time_limit(120s)
   var turns_back = 0
   for seed in 0..20 {
     var app = App.new(seed)

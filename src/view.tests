@@ -123,6 +123,13 @@ test "the menu takes the keys until it's closed" {
   expect game.session.has_quit()
 }
 
+test "a key that has no job does nothing" {
+  // These are Home, End, Left, Right, Insert, Delete, F1 and Ctrl-G.
+  key = each("\x1b[H", "\x1b[F", "\x1b[D", "\x1b[C", "\x1b[2~", "\x1b[3~", "\x1bOP", "\x07")
+  before = each("fish\rpike", "fish\r{escape}g")
+  expect screen_after(before + key) == screen_after(before)
+}
+
 test "Tab shows the hiding places in place of the rules, and hides them again" {
   expect screen_after("\t").contains("ABET ABLE") and not screen_after("\t").contains("Drive him!")
   expect screen_after("fi\t\t") == screen_after("fi")
@@ -160,7 +167,12 @@ test "the picture has the standing nets, the newest first, and says which will b
   screen = screen_after("fish\rpike\rcarp\rsole\rtuna\rbass\r")
   nets = screen.lines()[3].words().filter(entry => entry.bytes.all(letter => letter is 'A'..='Z'))
   expect nets.join(" ") == "BASS TUNA SOLE CARP PIKE"
-  expect screen.contains("lifting")
+  expect screen.count("lifting") == 1
+
+  // The label is under the oldest net.
+  (before_net, _) = screen.lines()[3].cut_text("PIKE")
+  (before_label, _) = screen.lines()[5].cut_text("lifting")
+  expect before_label.char_count() == before_net.char_count() - 2
 }
 
 test "the salmon's word is hidden until the chase is over" {
