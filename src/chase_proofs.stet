@@ -32,9 +32,11 @@ proof fn keeps_fitting_clues(
 
   claim words.filter(to => after.has(to)) == words.filter(to => fits_clues(words, clues, to))
 
+  // One step of `fits_clues` is just what a turn works out.
   prove every to in words { after.has(to) == fits_clues(words, clues, to) } by {
     unfold fits_clues(words, clues, to) 1
   }
 
+  // Two filters that agree on each word give one list, in one order.
   filter_same(words, to => after.has(to), to => fits_clues(words, clues, to))
 }
