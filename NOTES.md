@@ -7,11 +7,11 @@
 ## Rules that must always hold
 1. Loki is always at a word in the built-in list, and each move changes exactly one letter.
 2. Loki never swims into a standing net, and the standing nets are my last five.
-3. What I'm told is true: how far my net was from him, and which position he changed.
+3. What I'm told is true: how far my net was from him, which position he changed, and the ways out of each hiding place.
 4. I win exactly when he has nowhere to go.
-5. The route that I see at the end is the one that he swam. It's never rewritten, and I can't see it sooner.
+5. The route that I see at the end is the one that he swam. It's never rewritten, and I can't see it sooner: until then, the screen tells me nothing about him that the clues don't.
 6. The list of hiding places always includes the true one.
-7. A mistyped word costs me nothing.
+7. A mistyped word costs me nothing, and any word in the list is cast as I typed it.
 
 ## Other rules that a player would notice
 - A turn goes in this order: the new net lands and the oldest is lifted, its distance from Loki is told, and then he moves.
@@ -19,5 +19,6 @@
 - A word can be cast again. That uses a turn and another of the five nets.
 - There's no limit on casts, and no way to lose but giving up.
 - The ways out that are listed for a hiding place ignore the oldest of five nets, since it's lifted before he next moves.
+- When he's frightened, Loki counts each word's ways out with all five nets standing. So the word that he picks may not be the one with the fewest that are listed.
 - Loki is caught when it's his turn and he can't move. If he swims into a dead end by himself, it takes one more cast.
 - The best score lasts until the program ends. Nothing is saved.
