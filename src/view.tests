@@ -142,6 +142,13 @@ test "scrolling reaches every hiding place" {
   expect seen.keys() == game.state.chase.hiding_places.map(place => capitals(place))
 }
 
+test "paging down a short window's hiding places shows the true one" {
+  var game = Game.new((80, 10), seed: 1), seen = Set.of(side_words(game.press("fish\rpike\r\t")))
+  for _ in 0..40 { seen.extend(side_words(game.press(page_down))) }
+  _ = game.press("{escape}g")
+  expect game.route()[2] == "NAGS" and seen.has("NAGS")
+}
+
 test "the list on the screen had Loki's word in it at every turn" {
   var game = Game.new((200, 80), each(0..4)), rng = random.new(1)
   var screens: List<Text> = [game.press("\t")]
