@@ -1,0 +1,72 @@
+// A short window hides nothing: scrolling through a panel shows all that a tall window does.
+import ./game { Game, down, page_down, page_up, up }
+
+// Returns the words inside the first panel on the screen (0) or the second (1).
+fn panel_words(screen: Str, panel: Size) -> List<Text> {
+  lines = screen.lines().map(line => line.char_list())
+  var corners = List<(Int, Int)>()
+  for row, line in lines {
+    for column, cell in line {
+      if cell == '╭' { corners.push((column + 1, row + 1)) }
+    }
+  }
+
+  (left, top) = corners[panel]
+  var inside = ""
+  for line in lines[top..] {
+    if line[left - 1] == '╰' { break }
+    for cell in line[left..] {
+      if cell == '│' or cell == '┃' { break }
+      inside.push_char(cell)
+    }
+
+    inside.push(' ')
+  }
+
+  inside.words().map(entry => "{entry}")
+}
+
+// Presses the key until the screen stops changing, and returns every word that the panel showed.
+fn scroll_through(edit game: Game, panel: Size, key: Str) -> Set<Text> {
+  var seen = Set<Text>(), screen = game.press("")
+  loop {
+    seen.extend(panel_words(screen, panel))
+    next = game.press(key)
+    if next == screen { return seen }
+    screen = next
+  }
+}
+
+// Returns a game after these keys, and the words that its panel has in a window with room for all.
+fn shrunk(keys: Str, panel: Size, size: (Int, Int)) -> (Game, Set<Text>) {
+  var game = Game.new((size.0, 120), seed: 215)
+  whole = Set.of(panel_words(game.press(keys), panel))
+  game.session.resize(size)
+  (game, whole)
+}
+
+// With seed 215, the first of these leaves a packed list of hiding places, and the second a short
+// one that has their ways out.
+const early_casts = "ills\regos\ryurt\rneap\r"
+const late_casts = "{early_casts}jape\rblab\rreef\rbeef\rbeen\r"
+
+test "paging either way skips nothing in the rules, the hiding places or the route" {
+  set_time_limit(120s)
+  keys = each("", "{early_casts}\t", "{late_casts}\t", "{late_casts}{late_casts}{late_casts}\x1bg")
+
+  // These start at the shortest window in which the panel has a row, in each layout.
+  size = each((80, each(8..=13)), (40, each(11..=18)))
+  var (game, whole) = shrunk(keys, 1, size)
+  expect whole.size > 10
+  expect scroll_through(edit game, 1, page_down) == whole
+  expect scroll_through(edit game, 1, page_up) == whole
+}
+
+test "the arrows skip none of the casts" {
+  size = each((80, 9), (80, 12), (40, 13), (40, 18))
+  var (game, whole) = shrunk(late_casts, 0, size)
+  expect whole.has("ILLS") and whole.has("#BEEN")
+  _ = scroll_through(edit game, 0, down)
+  expect scroll_through(edit game, 0, up) == whole
+  expect scroll_through(edit game, 0, down) == whole
+}
