@@ -1,14 +1,17 @@
 // The panel beside the casts. It has the rules or the hiding places during a chase, and Loki's
 // route after one.
 import extra/term_ui as ui
-import extra/tui { Run }
+import extra/tui { Event, Run }
 import ./app { App }
 import ./chase { Chase }
 import ./look { capitals, run }
 import ./word { Word }
 
 // The name of the part that scrolls, whatever it shows.
-pub const list_name = "side"
+const list_name = "side"
+
+// How far Page Up and Page Down scroll, unless the panel has fewer rows than this.
+const page_rows = 4
 
 // With more hiding places than this, they're packed into rows without their ways out.
 const max_detailed_places = 30
@@ -23,21 +26,41 @@ const rules = """
 
 pub fn show(state: App) {
   current = state.chase
+  takes_keys = not state.is_menu_open
   if current.revealed_route() is some(route) {
-    scrolling_panel("route", "Loki's route", () => show_route(route))
+    scrolling_panel("route", "Loki's route", takes_keys, () => show_route(route))
   } else if state.shows_hiding_places {
     title = current.hiding_places.size.with_noun("hiding place", "hiding places")
-    scrolling_panel("places {current.clues.size}", title, () => show_hiding_places(current))
+    scrolling_panel(
+      "places {current.clues.size}",
+      title,
+      takes_keys,
+      () => show_hiding_places(current),
+    )
   } else {
-    scrolling_panel("rules", "How to play", () => ui.text(rules))
+    scrolling_panel("rules", "How to play", takes_keys, () => ui.text(rules))
   }
 }
 
 // The panel goes back to its top whenever `content_name` changes.
-fn scrolling_panel(content_name: Str, title: Str, children: fn()) {
-  ui.panel(title, width: :fill, height: :fill, () => ui.component(content_name, () => {
-    ui.scroll(list_name, takes_focus: false, () => ui.column(padding: (1, 0), children))
+fn scrolling_panel(content_name: Str, title: Str, takes_keys: Bool, children: fn()) {
+  ui.panel(title, width: :fill, height: :fill, () => ui.with_size((_, rows) => {
+    ui.intercept_keys(event => takes_keys and turn_page(event, min(rows, page_rows)))
+    ui.component(content_name, () => {
+      ui.scroll(list_name, takes_focus: false, () => ui.column(padding: (1, 0), children))
+    })
   }))
+}
+
+// Returns whether the event was Page Up or Page Down.
+fn turn_page(event: Event, rows: Int) -> Bool {
+  match event {
+    :key(:page_up, :plain) => ui.scroll_by(list_name, -rows)
+    :key(:page_down, :plain) => ui.scroll_by(list_name, rows)
+    else => return false
+  }
+
+  true
 }
 
 fn show_hiding_places(current: Chase) {

@@ -19,9 +19,6 @@ const min_panel_rows = 12
 // In a window that's narrower than this, the panels go one above the other.
 const side_by_side_width = 64
 
-// How far Page Up and Page Down scroll. It's small, so that a short window skips nothing.
-const page_rows = 4
-
 pub fn show(edit state: App) {
   // Drawing changes nothing, and no key undoes a chase that's under way.
   claim if press never called { identical(state, old state) }
@@ -51,7 +48,7 @@ pub fn show(edit state: App) {
   if state.is_menu_open { menu(state) }
 }
 
-// Returns whether the key means anything now.
+// Returns whether it took the key. Page Up and Page Down are left for the side panel.
 fn press(edit state: App, key: Key) -> Bool {
   spec was = old state
   spec was_under_way = was.chase.outcome is :under_way
@@ -83,8 +80,6 @@ fn press(edit state: App, key: Key) -> Bool {
     :char(' ') if not is_under_way => state.begin_again()
     :up => ui.scroll_by(cast_log.list_name, -1)
     :down => ui.scroll_by(cast_log.list_name, 1)
-    :page_up => ui.scroll_by(side_panel.list_name, -page_rows)
-    :page_down => ui.scroll_by(side_panel.list_name, page_rows)
     :escape => state.is_menu_open = true
     else => return false
   }

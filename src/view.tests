@@ -123,6 +123,12 @@ test "the menu takes the keys until it's closed" {
   expect game.session.has_quit()
 }
 
+test "nothing scrolls behind the menu" {
+  before = "lynx\r".repeat(20) + "\t"
+  key = each(up, page_up, page_down)
+  expect screen_after("{before}{escape}{key}{escape}") == screen_after(before)
+}
+
 test "a key that has no job does nothing" {
   // These are Home, End, Left, Right, Insert, Delete, F1 and Ctrl-G.
   key = each("\x1b[H", "\x1b[F", "\x1b[D", "\x1b[C", "\x1b[2~", "\x1b[3~", "\x1bOP", "\x07")
