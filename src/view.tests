@@ -17,6 +17,10 @@ test "only four letters are taken, in either case, and Backspace erases one" {
   expect screen_after("\x7ffishy\x7f").contains("F I S _")
 }
 
+test "a Backspace that arrives as Ctrl-H corrects the word" {
+  expect screen_after("fist\x08h\r").contains("1 #FISH")
+}
+
 test "a cast shows its distance and the position that changed" {
   var game = Game.new()
   screen = game.press("fish\r")
