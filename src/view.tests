@@ -133,6 +133,13 @@ test "nothing scrolls behind the menu" {
   expect screen_after("{before}{escape}{key}{escape}") == screen_after(before)
 }
 
+test "each key does its job, however the terminal sends it" {
+  (usual, other) = each(("\x7f", "\x08"), ("\r", "\x1bOM"), (up, "\x1bOA"), (down, "\x1bOB"))
+  before = "lynx\r".repeat(20) + "{up}fish"
+  expect screen_after(before + usual) != screen_after(before)
+  expect screen_after(before + other) == screen_after(before + usual)
+}
+
 test "a key that has no job does nothing" {
   // These are Home, End, Left, Right, Insert, Delete, F1 and Ctrl-G.
   key = each("\x1b[H", "\x1b[F", "\x1b[D", "\x1b[C", "\x1b[2~", "\x1b[3~", "\x1bOP", "\x07")
