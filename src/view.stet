@@ -1,6 +1,6 @@
 // How the screen is laid out, and what each key does.
 import extra/term_ui as ui
-import extra/tui { Key, Run }
+import extra/tui { Event, Key, Run }
 import ./app { App }
 import ./cast_log
 import ./chase { Chase, Clue }
@@ -24,7 +24,7 @@ pub fn show(edit state: App) {
   claim if press never called { identical(state, old state) }
   claim if (old state).chase.outcome is :under_way { state.chase.continues((old state).chase) }
 
-  ui.intercept_keys(event => event is :key(key, :plain) and press(edit state, key))
+  ui.intercept_keys(event => key_of(event) is some(key) and press(edit state, key))
 
   title_line(state)
   ui.with_size((columns, rows) => {
@@ -46,6 +46,14 @@ pub fn show(edit state: App) {
   })
 
   if state.is_menu_open { menu(state) }
+}
+
+fn key_of(event: Event) -> Key? {
+  match event {
+    :key(key, :plain) => key
+    :key(:char('h'), :ctrl) => Key.backspace  // That's how some terminals send it.
+    else => none
+  }
 }
 
 // Returns whether it took the key. Page Up and Page Down are left for the side panel.
