@@ -25,6 +25,12 @@ pub fn show(edit state: App) {
   claim if (old state).chase.outcome is :under_way { state.chase.continues((old state).chase) }
 
   ui.intercept_keys(event => key_of(event) is some(key) and press(edit state, key))
+  draw(state)
+}
+
+fn draw(state: App) {
+  // It doesn't find Loki by giving up a copy of the chase, or by casting in one.
+  claim Chase.give_up never called and Chase.cast never called
 
   title_line(state)
   ui.with_size((columns, rows) => {
