@@ -44,6 +44,8 @@ pub spec fn App.has_entered_word(self, earlier: App) -> Bool {
 }
 
 pub fn App.new(seed: Int) -> App {
+  claim result.chase.began_in_open_water()
+
   var rng = random.new(seed)
   App { chase: Chase.begin(edit rng), rng }
 }
@@ -117,6 +119,7 @@ pub fn App.begin_again(edit self) {
   require @chase.outcome is not :under_way
 
   claim @chase.outcome is :under_way and @chase.clues.is_empty() and @best == old @best
+  claim @chase.began_in_open_water()
 
   @chase = Chase.begin(edit @rng)
 }

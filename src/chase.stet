@@ -84,12 +84,17 @@ pub fn Chase.new(take words: Frozen<List<Word>>, start: Word) -> Chase {
   Chase { hiding_places: copy words[..], words, route: [start] }
 }
 
+// Whether he started at a word with more than five neighbors.
+pub spec fn Chase.began_in_open_water(self) -> Bool {
+  river.way_count(river.built_in, @route[0], []) > 5
+}
+
 // Starts a chase in the built-in river, at a word with more ways out than there are nets.
 pub fn Chase.begin(edit rng: Rng) -> Chase {
   claim result.words[..] == river.built_in
     and result.outcome is :under_way
     and result.clues.is_empty()
-  claim river.way_count(river.built_in, result.route[0], []) > 5
+  claim result.began_in_open_water()
 
   loop {
     start = rng.choice(river.built_in) else panic("the built-in list has words")
