@@ -230,3 +230,22 @@ pub fn casts_what_is_typed(edit state: App, net: Word) -> ProofOnly<Bool> {
   _ = press(edit state, :enter)
   proof_only(state.chase.is_one_cast_after(before, net))
 }
+
+// Nothing calls this either. It proves that typing any other letters, however few or many, and then
+// Enter, costs nothing.
+pub fn refuses_what_is_mistyped(edit state: App, letters: [u8]) {
+  require state.chase.outcome is :under_way and not state.is_menu_open and state.typed.is_empty()
+  require every letter in letters { 'a' <= letter <= 'z' }
+  proved require every net in river.built_in { not net.is_spelled(letters) }
+
+  claim state.has_same_game(old state) and state.refusal is not none
+
+  for at, letter in letters {
+    invariant state.has_same_game(old state) and not state.is_menu_open
+    invariant if at <= 4 { state.typed.bytes == letters[..at] } else { state.typed.size > 4 }
+
+    _ = press(edit state, :char(Char(letter)))
+  }
+
+  _ = press(edit state, :enter)
+}
