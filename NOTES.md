@@ -5,7 +5,6 @@
 - **How does he choose his next word?** The spec only says that he can be driven. A salmon who always picks at random took a simulated player about 70 casts to corner. So a net within one letter of him frightens him into the narrowest water that he can reach, which brings that down to about 16.
 - **Should a frightened Loki count ways out as the panel does?** He counts with all five nets standing, while the panel leaves out the oldest. So in fewer than 1 bolt in 100, he passes over a word that's listed with fewer ways out than the one he takes. Counting as the panel does would end that, and change some seeds' chases.
 - **Should the hiding places allow for his fright, and for his start in open water?** They don't, so they list words that he can't be at, and the player is left to rule those out. Allowing for both would shorten the list, and make the game easier.
-- **Should a word of five letters or more be refused?** Letters after the fourth are ignored, and the prompt shows what will be cast. So BOLLD, mistyped for BOLD, casts BOLL and costs a turn. Refusing it would need a prompt that shows the extra letters.
 - **Should giving up ask first?** G in the menu gives up at once, and Alt with a key counts as Esc and then that key. So Alt-G ends a chase, as does Alt-Backspace followed by a word with a G in it. Q quits in the same way.
 
 ## Rules that must always hold
@@ -15,7 +14,7 @@
 4. I win exactly when he has nowhere to go.
 5. The route that I see at the end is the one that he swam. It's never rewritten, and I can't see it sooner: until then, the screen tells me nothing about him that the clues don't.
 6. The list of hiding places always includes the true one.
-7. A mistyped word costs me nothing, and any word in the list is cast as I typed it. The word is what the prompt shows.
+7. A mistyped word costs me nothing, whatever its length, and any word in the list is cast as I typed it.
 8. Scrolling a panel skips none of it, however short the window is.
 
 ## Other rules that a player would notice
@@ -25,5 +24,6 @@
 - There's no limit on casts, and no way to lose but giving up.
 - The ways out that are listed for a hiding place ignore the oldest of five nets, since it's lifted before he next moves.
 - Loki is caught when it's his turn and he can't move. If he swims into a dead end by himself, it takes one more cast.
+- Enter leaves fewer than four letters at the prompt, to be finished. It empties the prompt of anything else.
 - Pasted text is ignored.
 - The best score lasts until the program ends. Nothing is saved.

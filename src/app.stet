@@ -4,8 +4,11 @@ import ./chase { Chase }
 import ./river
 import ./word { Word }
 
+// How many letters the prompt keeps.
+const max_typed = 12
+
 // Why Enter didn't cast a net.
-pub type Refusal = too_short | unknown(Word)
+pub type Refusal = wrong_length | unknown(Word)
 
 pub type App {
   pub readonly chase: Chase,
@@ -20,8 +23,8 @@ pub type App {
   // Every chase that's played is in the built-in list.
   claim @chase.words[..] == river.built_in
 
-  // What's typed is the start of a word.
-  claim @typed.size <= 4 and every letter in @typed.bytes { 'a' <= letter <= 'z' }
+  // The prompt holds up to twelve letters.
+  claim @typed.size <= 12 and every letter in @typed.bytes { 'a' <= letter <= 'z' }
 
   // A chase that's under way is never replaced or rewritten.
   claim every method {
@@ -50,17 +53,17 @@ pub fn App.new(seed: Int) -> App {
   App { chase: Chase.begin(edit rng), rng }
 }
 
-// Anything but a letter from A to Z is ignored, as is a fifth letter.
+// Anything but a letter from A to Z is ignored, as is a thirteenth letter.
 pub fn App.type_letter(edit self, key: Char) {
   claim @has_same_game(old self)
-  claim if key is 'a'..='z' | 'A'..='Z' and (old @typed).size < 4 {
+  claim if key is 'a'..='z' | 'A'..='Z' and (old @typed).size < 12 {
     @typed.bytes == (old @typed).bytes + [u8(Int(key)).lower_ascii()]
   } else {
     @typed == old @typed
   }
 
   letter = key.lower_ascii()
-  if letter is 'a'..='z' and @typed.size < word.length {
+  if letter is 'a'..='z' and @typed.size < max_typed {
     @typed.push_char(letter)
     @refusal = none
   }
@@ -81,8 +84,11 @@ pub fn App.cast_typed_word(edit self) {
   claim @has_entered_word(old self)
 
   // The reason that's given for a refusal is true.
-  claim (@refusal == :too_short) == ((old @typed).size < 4)
+  claim (@refusal == :wrong_length) == ((old @typed).size != 4)
   claim if @refusal is some(:unknown(net)) { net.is_spelled(old @typed) }
+
+  // A word that's too short is left to be finished.
+  claim if (old @typed).size < 4 { @typed == old @typed } else { @typed.is_empty() }
 
   // Only a win can improve the best score.
   claim if @chase.outcome is :caught {
@@ -92,7 +98,8 @@ pub fn App.cast_typed_word(edit self) {
   }
 
   net = Word.parse(@typed) else {
-    @refusal = :too_short
+    if @typed.size > word.length { @typed.clear() }
+    @refusal = :wrong_length
     return
   }
 

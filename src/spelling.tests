@@ -26,3 +26,16 @@ test "a fifth letter can be erased, and twenty letters cast nothing" {
   expect game.state.chase.clues.size == 1
   expect screen.contains(empty_prompt) and screen.contains(wrong_length)
 }
+
+test "the prompt shows twelve letters, and ignores any more" {
+  var game = Game.new(each((80, 24), (40, 16)))
+  expect game.press("abcdefghijklmnop").contains("  A B C D E F G H I J K L\n")
+  expect game.press("\x7f").contains("  A B C D E F G H I J K\n")
+}
+
+test "a word that's too short stays at the prompt" {
+  var game = Game.new(seed: 1)
+  screen = game.press("bol\r")
+  expect screen.contains("Cast a net at  B O L _") and screen.contains(wrong_length)
+  expect_bold_was_first(game.press("d\r"))
+}

@@ -144,7 +144,7 @@ fn panels(state: App, width_of_log: ui.Length) {
 fn news(state: App) -> List<Run> {
   if state.refusal is some(refusal) {
     reason = match refusal {
-      :too_short => "A net needs four letters."
+      :wrong_length => "A net needs four letters."
       :unknown(net) => "{capitals(net)} isn't in this river."
     }
 

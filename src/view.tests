@@ -11,10 +11,10 @@ test "the first screen has all of the rules" {
   expect screen_after("").contains("Loki is a salmon") and screen_after("").contains("Drive him!")
 }
 
-test "only four letters are taken, in either case, and Backspace erases one" {
+test "only letters are taken, in either case, and Backspace erases one" {
   expect screen_after("F1 ié").contains("Cast a net at  F I _ _")
-  expect screen_after("fishy").contains("F I S H")
-  expect screen_after("\x7ffishy\x7f").contains("F I S _")
+  expect screen_after("fishy").contains("F I S H Y")
+  expect screen_after("\x7ffish\x7f").contains("F I S _")
 }
 
 test "a Backspace that arrives as Ctrl-H corrects the word" {
@@ -241,5 +241,5 @@ test "any keys can be pressed in a window of any size" (columns: u8, rows: u8, c
   set_time_limit(120s)
   var game = Game.new((Int(columns), Int(rows)))
   for choice in choices { _ = game.press(any_keys[choice % any_keys.size]) }
-  expect game.state.typed.size <= 4
+  expect game.state.typed.size <= 12
 }
