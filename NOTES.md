@@ -5,7 +5,6 @@
 - **How does he choose his next word?** The spec only says that he can be driven. A salmon who always picks at random took a simulated player about 70 casts to corner. So a net within one letter of him frightens him into the narrowest water that he can reach, which brings that down to about 16.
 - **Should a frightened Loki count ways out as the panel does?** He counts with all five nets standing, while the panel leaves out the oldest. So in fewer than 1 bolt in 100, he passes over a word that's listed with fewer ways out than the one he takes. Counting as the panel does would end that, and change some seeds' chases.
 - **Should the hiding places allow for his fright, and for his start in open water?** They don't, so they list words that he can't be at, and the player is left to rule those out. Allowing for both would shorten the list, and make the game easier.
-- **Should giving up ask first?** G in the menu gives up at once, and Alt with a key counts as Esc and then that key. So Alt-G ends a chase, as does Alt-Backspace followed by a word with a G in it. Q quits in the same way.
 
 ## Rules that must always hold
 1. Loki is always at a word in the built-in list, and each move changes exactly one letter.
@@ -16,6 +15,7 @@
 6. The list of hiding places always includes the true one.
 7. A mistyped word costs me nothing, whatever its length, and any word in the list is cast as I typed it.
 8. Scrolling a panel skips none of it, however short the window is.
+9. A chase under way is given up, or quit from the menu, only when I've been asked and have confirmed it.
 
 ## Other rules that a player would notice
 - A turn goes in this order: the new net lands and the oldest is lifted, its distance from Loki is told, and then he moves.
@@ -25,5 +25,7 @@
 - The ways out that are listed for a hiding place ignore the oldest of five nets, since it's lifted before he next moves.
 - Loki is caught when it's his turn and he can't move. If he swims into a dead end by himself, it takes one more cast.
 - Enter leaves fewer than four letters at the prompt, to be finished. It empties the prompt of anything else.
-- Pasted text is ignored.
+- Ctrl-Z and Ctrl-L count as other keys in the menu and at its questions, so there they only close it.
+- Alt with a key counts as Esc and then that key. So Alt-Backspace opens the menu and closes it again, and erases nothing.
+- Pasted text is ignored, as are the mouse and any key that the terminal library doesn't know, such as the keypad's 5 without Num Lock. They leave a question open.
 - The best score lasts until the program ends. Nothing is saved.

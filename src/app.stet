@@ -10,12 +10,15 @@ const max_typed = 12
 // Why Enter didn't cast a net.
 pub type Refusal = wrong_length | unknown(Word)
 
+// While a chase is under way, the menu asks before it gives up or quits.
+pub type Menu = closed | open | asking_to_give_up | asking_to_quit
+
 pub type App {
   pub readonly chase: Chase,
   pub readonly typed: Text = "",
   pub readonly refusal: Refusal? = none,
   pub shows_hiding_places: Bool = false,
-  pub is_menu_open: Bool = false,
+  pub menu: Menu = :closed,
   // The fewest casts that have caught him since the program started.
   pub readonly best: Size? = none,
   rng: Rng,

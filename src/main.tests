@@ -14,7 +14,7 @@ test "a net is cast, the menu quits, and the terminal is put back" {
   // If the q were lost, the program would rightly keep running.
   run_as_written()
   Stdin.after(1s, "fish\r")
-  Stdin.after(2s, "\x1bq")
+  Stdin.after(2s, "\x1bqq")
   expect main() == 0 and Terminal.mode is :normal
   expect Stdout.out.contains("FISH")
 }
@@ -23,7 +23,7 @@ test "a net is cast, the menu quits, and the terminal is put back" {
 fn drawn_with_seed(seed: Str) -> Text {
   Env.arguments = ["--seed", seed]
   Stdout.out.clear()
-  Stdin.after(100ms, "fish\rpike\r\x1bg")
+  Stdin.after(100ms, "fish\rpike\r\x1bgg")
   Stdin.after(200ms, "\x1bq")
   _ = main()
   Stdout.out.utf8_lossy()
@@ -36,9 +36,9 @@ test "a seed repeats a chase" {
   expect drawn_with_seed("7") == first and drawn_with_seed("8") != first
 }
 
-test "Ctrl-C isn't a success" {
+test "Ctrl-C isn't a success, and works in the menu and at its questions" {
   run_as_written()
-  Stdin.after(1s, "\x03")
+  Stdin.after(1s, each("", "\x1b", "\x1bg", "\x1bq") + "\x03")
   expect main() == 130
 }
 

@@ -1,5 +1,5 @@
 // A chase isn't given up or quit by a slip of the fingers.
-import ./game { Game, escape, page_down }
+import ./game { Game, down, escape, page_down, page_up, up }
 
 // A terminal sends Alt with a key as Esc and then that key.
 const alt_backspace = "\x1b\x7f"
@@ -66,4 +66,51 @@ test "whatever is pressed, a chase only ends at the answer to a question" (choic
     if is_confirmed { return }
     (screen, previous) = (next, letter)
   }
+}
+
+test "either case confirms, whichever case asked" {
+  var game = Game.new()
+  _ = game.press(escape + each("gG", "Gg"))
+  expect game.state.chase.outcome is :given_up
+  _ = game.press(" {escape}" + each("qQ", "Qq"))
+  expect game.session.has_quit()
+}
+
+const plain_keys = ["x", "é", " ", "\r", "\t", "\x7f", escape, up, down, page_up, page_down]
+
+// These are Ctrl-G, Ctrl-Q, Ctrl-H, Ctrl-L, Ctrl-Z, Shift-Tab, Ctrl-Up and F1.
+const other_keys = ["\x07", "\x11", "\x08", "\x0c", "\x1a", "\x1b[Z", "\x1b[1;5A", "\x1bOP"]
+
+test "any other key closes the menu or the question, and does nothing else" {
+  set_time_limit(120s)
+  var game = Game.new((80, 12))
+
+  // Both panels could scroll either way, and Enter would cast a net.
+  before = game.press("lynx\r".repeat(8) + "\t{up}{page_down}fish")
+  for opened in [escape, "{escape}g", "{escape}q"] {
+    for key in plain_keys[..] + other_keys {
+      expect game.press(opened) != before and game.press(key) == before
+    }
+  }
+
+  expect game.press("{escape}gq") == before and game.press("{escape}qg") == before
+  expect not game.session.has_quit()
+}
+
+test "once the chase is over, G and Space only close the menu" {
+  var game = Game.new()
+  ended = game.press("fish\r{escape}gg")
+  expect game.press(escape + each("g", " ")) == ended
+}
+
+test "pasted text doesn't answer a question" {
+  var game = Game.new()
+  asked = game.press("{escape}g")
+  expect game.press("\x1b[200~g\x1b[201~") == asked
+}
+
+test "a small window shows which key confirms" {
+  var game = Game.new(each((40, 12), (80, 8), (30, 4)))
+  letter = each("G", "Q")
+  expect game.press(escape + letter).contains("Press {letter} again")
 }

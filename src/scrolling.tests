@@ -52,7 +52,7 @@ const late_casts = "{early_casts}jape\rblab\rreef\rbeef\rbeen\r"
 
 test "paging either way skips nothing in the rules, the hiding places or the route" {
   set_time_limit(120s)
-  keys = each("", "{early_casts}\t", "{late_casts}\t", "{late_casts}{late_casts}{late_casts}\x1bg")
+  keys = each("", "{early_casts}\t", "{late_casts}\t", "{late_casts}{late_casts}{late_casts}\x1bgg")
 
   // These start at the shortest window in which the panel has a row, in each layout.
   size = each((80, each(8..=13)), (40, each(11..=18)))

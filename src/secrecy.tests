@@ -8,8 +8,21 @@ import ./game { Game, escape, page_down, up }
 import ./helpers { sensible_net }
 import ./word { Word }
 
-// These reach both panels, both refusals and the menu, and none of them casts a net.
-const looks_around = ["", "\t", page_down, up, "fi\r", "qq\r", escape, escape, "\t"]
+// These reach both panels, both refusals, the menu and its questions, and none casts a net.
+const looks_around = [
+  "",
+  "\t",
+  page_down,
+  up,
+  "fi\r",
+  "qq\r",
+  escape,
+  "g",
+  escape,
+  "{escape}q",
+  escape,
+  "\t",
+]
 
 data Screen { rows: List<List<Run>>, cursor: (Int, Int)? }
 

@@ -26,26 +26,20 @@ const rules = """
 
 pub fn show(state: App) {
   current = state.chase
-  takes_keys = not state.is_menu_open
   if current.revealed_route() is some(route) {
-    scrolling_panel("route", "Loki's route", takes_keys, () => show_route(route))
+    scrolling_panel("route", "Loki's route", () => show_route(route))
   } else if state.shows_hiding_places {
     title = current.hiding_places.size.with_noun("hiding place", "hiding places")
-    scrolling_panel(
-      "places {current.clues.size}",
-      title,
-      takes_keys,
-      () => show_hiding_places(current),
-    )
+    scrolling_panel("places {current.clues.size}", title, () => show_hiding_places(current))
   } else {
-    scrolling_panel("rules", "How to play", takes_keys, () => ui.text(rules))
+    scrolling_panel("rules", "How to play", () => ui.text(rules))
   }
 }
 
 // The panel goes back to its top whenever `content_name` changes.
-fn scrolling_panel(content_name: Str, title: Str, takes_keys: Bool, children: fn()) {
+fn scrolling_panel(content_name: Str, title: Str, children: fn()) {
   ui.panel(title, width: :fill, height: :fill, () => ui.with_size((_, rows) => {
-    ui.intercept_keys(event => takes_keys and turn_page(event, min(rows, page_rows)))
+    ui.intercept_keys(event => turn_page(event, min(rows, page_rows)))
     ui.component(content_name, () => {
       ui.scroll(list_name, takes_focus: false, () => ui.column(padding: (1, 0), children))
     })

@@ -1,7 +1,7 @@
 // How the screen is laid out, and what each key does.
 import extra/term_ui as ui
 import extra/tui { Event, Key, Run }
-import ./app { App }
+import ./app { App, Menu }
 import ./cast_log
 import ./chase { Chase, Clue }
 import ./loki
@@ -12,6 +12,7 @@ import ./side_panel
 import ./word { Word }
 
 const log_width = 31
+const menu_width = 38
 
 // The picture of the river is left out if the panels would have fewer rows than this.
 const min_panel_rows = 12
@@ -21,16 +22,17 @@ const side_by_side_width = 64
 
 pub fn show(edit state: App) {
   // Drawing changes nothing, and no key undoes a chase that's under way.
-  claim if press never called { identical(state, old state) }
+  claim if handle never called { identical(state, old state) }
   claim if (old state).chase.outcome is :under_way { state.chase.continues((old state).chase) }
 
-  ui.intercept_keys(event => key_of(event) is some(key) and press(edit state, key))
+  ui.intercept_keys(event => handle(edit state, event))
   draw(state)
 }
 
 fn draw(state: App) {
   // It doesn't find Loki by giving up a copy of the chase, or by casting in one.
   claim Chase.give_up never called and Chase.cast never called
+  claim ui.quit never called
 
   title_line(state)
   ui.with_size((columns, rows) => {
@@ -51,14 +53,54 @@ fn draw(state: App) {
     ui.styled_text(key_help(state), wraps: false)
   })
 
-  if state.is_menu_open { menu(state) }
+  menu(state)
 }
 
-fn key_of(event: Event) -> Key? {
+// Returns whether it took the event.
+fn handle(edit state: App, event: Event) -> Bool {
+  spec was = old state
+  spec was_under_way = was.chase.outcome is :under_way
+  spec is_g = event is :key(:char('g' | 'G'), :plain)
+  spec is_q = event is :key(:char('q' | 'Q'), :plain)
+
+  claim if press never called { state.has_same_game(was) }
+  claim if was_under_way { state.chase.continues(was.chase) }
+
+  // A chase that's under way is given up, or quit, only by the answer to that question.
+  claim if was_under_way {
+    (state.chase.outcome is :given_up) == (was.menu is :asking_to_give_up and is_g)
+  }
+
+  claim (ui.quit called)
+    == (is_q and (was.menu is :asking_to_quit or (was.menu is :open and not was_under_way)))
+
+  // Only G or Q in the menu asks, and any other key closes the menu or the question.
+  claim if event is not :key(_, _) or event is :key(:char('c'), :ctrl) {
+    not result and identical(state, was)
+  } else if was.menu is :closed {
+    state.menu == if event is :key(:escape, :plain) { Menu.open } else { Menu.closed }
+  } else if was.menu is :open and was_under_way and (is_g or is_q) {
+    state.menu == if is_g { Menu.asking_to_give_up } else { Menu.asking_to_quit }
+  } else {
+    state.menu is :closed
+  }
+
+  // Unless it gives up, a key in the menu leaves the game and the prompt alone, and isn't passed
+  // on.
+  claim if was.menu is not :closed and not (was.menu is :asking_to_give_up and is_g) {
+    state.has_same_game(was) and state.typed == was.typed and (result or state.menu == was.menu)
+  }
+
   match event {
-    :key(key, :plain) => key
-    :key(:char('h'), :ctrl) => Key.backspace  // That's how some terminals send it.
-    else => none
+    :key(key, :plain) => press(edit state, key)
+    :key(:char('h'), :ctrl) => press(edit state, :backspace)  // That's how some terminals send it.
+    :key(:char('c'), :ctrl) => false                          // It's left to interrupt the program.
+    :key(_, _) if state.menu is not :closed => {
+      state.menu = :closed
+      true
+    }
+
+    else => false
   }
 }
 
@@ -67,18 +109,21 @@ fn press(edit state: App, key: Key) -> Bool {
   spec was = old state
   spec was_under_way = was.chase.outcome is :under_way
 
-  // Only three keys touch the game: Enter, G in the menu, and Space once the chase is over.
-  claim if key is :enter and was_under_way and not was.is_menu_open {
+  // Only three keys touch the game: Enter, G when asked, and Space once the chase is over.
+  claim if key is :enter and was_under_way and was.menu is :closed {
     state.has_entered_word(was)
-  } else if key is :char('g' | 'G') and was_under_way and was.is_menu_open {
+  } else if key is :char('g' | 'G') and was_under_way and was.menu is :asking_to_give_up {
     state.chase.outcome is :given_up and state.chase.continues(was.chase)
-  } else if key is :char(' ') and not was_under_way and not was.is_menu_open {
+  } else if key is :char(' ') and not was_under_way and was.menu is :closed {
     state.chase.outcome is :under_way and state.chase.clues.is_empty()
   } else {
     state.has_same_game(was)
   }
 
-  if state.is_menu_open { return press_in_menu(edit state, key) }
+  if state.menu is not :closed {
+    press_in_menu(edit state, key)
+    return true
+  }
 
   is_under_way = state.chase.outcome is :under_way
   match key {
@@ -94,30 +139,42 @@ fn press(edit state: App, key: Key) -> Bool {
     :char(' ') if not is_under_way => state.begin_again()
     :up => ui.scroll_by(cast_log.list_name, -1)
     :down => ui.scroll_by(cast_log.list_name, 1)
-    :escape => state.is_menu_open = true
+    :escape => state.menu = :open
     else => return false
   }
 
   true
 }
 
-fn press_in_menu(edit state: App, key: Key) -> Bool {
-  match key {
-    :char('g' | 'G') if state.chase.outcome is :under_way => state.give_up()
-    :char('q' | 'Q') => ui.quit()
-    :escape => {}
-    else => return false
+// Any key that has no job here closes the menu.
+fn press_in_menu(edit state: App, key: Key) {
+  is_under_way = state.chase.outcome is :under_way
+  match (replace(edit state.menu, :closed), key) {
+    (:open, :char('g' | 'G')) if is_under_way => state.menu = :asking_to_give_up
+    (:open, :char('q' | 'Q')) if is_under_way => state.menu = :asking_to_quit
+    (:asking_to_give_up, :char('g' | 'G')) if is_under_way => state.give_up()
+    (:open | :asking_to_quit, :char('q' | 'Q')) => ui.quit()
+    else => {}
   }
-
-  state.is_menu_open = false
-  true
 }
 
 fn menu(state: App) {
-  ui.dialog("menu", "On the bank", width: :fixed(38), () => {
-    if state.chase.outcome is :under_way { menu_item("G", "give up, and see his route") }
-    menu_item("Q", "quit")
-    menu_item("Esc", "back to the river")
+  match state.menu {
+    :closed => {}
+    :open => ui.dialog("menu", "On the bank", width: :fixed(menu_width), () => {
+      if state.chase.outcome is :under_way { menu_item("G", "give up, and see his route") }
+      menu_item("Q", "quit")
+      menu_item("Esc", "back to the river")
+    })
+    :asking_to_give_up => question("Give up?", "G", "give up")
+    :asking_to_quit => question("Quit?", "Q", "quit")
+  }
+}
+
+fn question(title: Str, key: Str, action: Str) {
+  ui.dialog("question", title, width: :fixed(menu_width), () => {
+    ui.styled_text([run("Press "), run(key, look.strong), run(" again to {action}.")])
+    ui.text("Any other key goes back.", style: look.faint)
   })
 }
 
@@ -217,7 +274,7 @@ fn key_help(state: App) -> List<Run> {
 // Nothing calls this. It's here to prove that typing any word in the list, and then Enter, casts
 // it.
 pub fn casts_what_is_typed(edit state: App, net: Word) -> ProofOnly<Bool> {
-  require state.chase.outcome is :under_way and not state.is_menu_open and state.typed.is_empty()
+  require state.chase.outcome is :under_way and state.menu is :closed and state.typed.is_empty()
   require river.built_in.has(net)
 
   claim result
@@ -234,14 +291,14 @@ pub fn casts_what_is_typed(edit state: App, net: Word) -> ProofOnly<Bool> {
 // Nothing calls this either. It proves that typing any other letters, however few or many, and then
 // Enter, costs nothing.
 pub fn refuses_what_is_mistyped(edit state: App, letters: [u8]) {
-  require state.chase.outcome is :under_way and not state.is_menu_open and state.typed.is_empty()
+  require state.chase.outcome is :under_way and state.menu is :closed and state.typed.is_empty()
   require every letter in letters { 'a' <= letter <= 'z' }
   proved require every net in river.built_in { not net.is_spelled(letters) }
 
   claim state.has_same_game(old state) and state.refusal is not none
 
   for at, letter in letters {
-    invariant state.has_same_game(old state) and not state.is_menu_open
+    invariant state.has_same_game(old state) and state.menu is :closed
     invariant if at <= 4 { state.typed.bytes == letters[..at] } else { state.typed.size > 4 }
 
     _ = press(edit state, :char(Char(letter)))

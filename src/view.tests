@@ -99,12 +99,12 @@ test "Space starts a new chase, and the best score is kept" {
 
   _ = game.win()
   best = min(first, game.state.chase.clues.size)
-  expect game.press(" {escape}g").contains("best: {best} casts")
+  expect game.press(" {escape}gg").contains("best: {best} casts")
 }
 
 test "giving up shows the route" {
   var game = Game.new()
-  screen = game.press("fish\rpike\rca{escape}g")
+  screen = game.press("fish\rpike\rca{escape}gg")
   route = game.route()
   expect route.size == 3 and side_words(screen) == route
   expect screen.contains("He was at {route[2]}.") and screen.contains("to {route[1]}")
@@ -113,24 +113,24 @@ test "giving up shows the route" {
 
 test "a long route can be scrolled to its end" {
   var game = Game.new()
-  screen = game.press("lynx\r".repeat(120) + "{escape}g")
+  screen = game.press("lynx\r".repeat(120) + "{escape}gg")
   route = game.route()
   expect side_words(screen)[..5] == route[..5] and side_words(screen).size < 121
   expect side_words(game.press(page_down.repeat(10))).last_items(5) == route[116..]
 }
 
-test "the menu takes the keys until it's closed" {
+test "the menu opens and closes with Esc, and can quit" {
   var game = Game.new()
-  expect game.press("fi{escape}sh\r").contains("give up")
+  expect game.press("fi{escape}").contains("give up")
   expect game.press(escape) == screen_after("fi") and not game.session.has_quit()
-  _ = game.press("{escape}q")
+  _ = game.press("{escape}qq")
   expect game.session.has_quit()
 }
 
 test "nothing scrolls behind the menu" {
   before = "lynx\r".repeat(20) + "\t"
   key = each(up, page_up, page_down)
-  expect screen_after("{before}{escape}{key}{escape}") == screen_after(before)
+  expect screen_after("{before}{escape}{key}") == screen_after(before)
 }
 
 test "each key does its job, however the terminal sends it" {
@@ -143,7 +143,7 @@ test "each key does its job, however the terminal sends it" {
 test "a key that has no job does nothing" {
   // These are Home, End, Left, Right, Insert, Delete, F1 and Ctrl-G.
   key = each("\x1b[H", "\x1b[F", "\x1b[D", "\x1b[C", "\x1b[2~", "\x1b[3~", "\x1bOP", "\x07")
-  before = each("fish\rpike", "fish\r{escape}g")
+  before = each("fish\rpike", "fish\r{escape}gg")
   expect screen_after(before + key) == screen_after(before)
 }
 
@@ -162,7 +162,7 @@ test "scrolling reaches every hiding place" {
 test "paging down a short window's hiding places shows the true one" {
   var game = Game.new((80, 10), seed: 1), seen = Set.of(side_words(game.press("fish\rpike\r\t")))
   for _ in 0..40 { seen.extend(side_words(game.press(page_down))) }
-  _ = game.press("{escape}g")
+  _ = game.press("{escape}gg")
   expect game.route()[2] == "NAGS" and seen.has("NAGS")
 }
 
@@ -233,6 +233,7 @@ const any_keys = [
   "lynx\r",
   escape,
   "\x1bg",
+  "\x1bgg",
   up,
   page_down,
 ]

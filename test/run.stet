@@ -38,7 +38,7 @@ fn main() {
   }
 
   wait_for(terminal, edit screen, "hiding places ─")
-  terminal.add("\x1bg".bytes)
+  terminal.add("\x1bgg".bytes)
   wait_for(terminal, edit screen, "Loki's route")
   terminal.add("\x1bq".bytes)
 
