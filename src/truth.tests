@@ -2,7 +2,7 @@
 // revealed at its end, by a model that works on plain text and shares nothing with the game.
 import random
 import extra/tui { Frame }
-import ./game { Game }
+import ./game { Game, escape }
 import ./helpers { plain_text, sensible_net }
 
 const word_file: [u8] = embed "words.txt"
@@ -121,4 +121,14 @@ test "every screen of a chase agrees with the route that's revealed" {
   expect ending.contains(
     "Caught in {played.nets.size} casts! With no way out of {played.route[played.route.size - 1]},"
   )
+}
+
+const casts_to_reef = "ILLS\rEGOS\rYURT\rNEAP\rJAPE\rBLAB\rREEF\r"
+
+test "a frightened Loki takes HEEL, with 6 ways out, over REEL, with 7" {
+  var game = Game.new(seed: 215)
+  screen = game.press("\t{casts_to_reef}BEEF\rBEEN\rKEEN\rKEEL\r")
+  expect screen.contains("HEEL  6 ")
+  _ = game.press("{escape}gg")
+  expect game.route().join(" ") == "FELL FEEL PEEL KEEL PEEL REEL REEF BEEF BEEN KEEN KEEL HEEL"
 }
