@@ -153,7 +153,8 @@ pub spec fn Chase.is_one_cast_after(self, earlier: Chase, net: Word) -> Bool {
     and @outcome == if earlier.is_closed_by(net) { Outcome.caught } else { Outcome.under_way }
 }
 
-// Whether his latest move was to the narrowest water that he could reach. He counts all five nets.
+// Whether his latest move was to the narrowest water that he could reach, going by the ways out
+// that the player is shown.
 spec fn Chase.has_bolted(self) -> Bool {
   if @route.size < 2 { return false }
 
@@ -162,7 +163,7 @@ spec fn Chase.has_bolted(self) -> Bool {
   every other in @words {
     letters_apart(from, other) != 1
       or nets.has(other)
-      or river.way_count(@words, to, nets) <= river.way_count(@words, other, nets)
+      or @ways_out(to).size <= @ways_out(other).size
   }
 }
 
