@@ -3,7 +3,6 @@
 ## Open questions about the spec
 - **Does a net that lands right on Loki catch him?** The spec gives one way to win, a dead end, and if a hit won too, nobody would need to build one. So he leaps clear of that net, as he does in the myth, provided that he has a way out. The net then stands like any other, and he can't swim back into it.
 - **How does he choose his next word?** The spec only says that he can be driven. A salmon who always picks at random took a simulated player about 70 casts to corner. So a net within one letter of him frightens him into the narrowest water that he can reach, which brings that down to about 16.
-- **Should a frightened Loki count ways out as the panel does?** He counts with all five nets standing, while the panel leaves out the oldest. So in fewer than 1 bolt in 100, he passes over a word that's listed with fewer ways out than the one he takes. Counting as the panel does would end that, and change some seeds' chases.
 - **Should the hiding places allow for his fright, and for his start in open water?** They don't, so they list words that he can't be at, and the player is left to rule those out. Allowing for both would shorten the list, and make the game easier.
 
 ## Rules that must always hold
@@ -22,7 +21,7 @@
 - Loki starts at a word with more than five neighbors, so he never starts in a place that nets could close.
 - A word can be cast again. That uses a turn and another of the five nets.
 - There's no limit on casts, and no way to lose but giving up.
-- The ways out that are listed for a hiding place ignore the oldest of five nets, since it's lifted before he next moves.
+- The ways out that are listed for a hiding place ignore the oldest of five nets, since it's lifted before he next moves. A frightened Loki counts them in the same way, though he can't swim into any of the five, and he chooses at random among equals.
 - Loki is caught when it's his turn and he can't move. If he swims into a dead end by himself, it takes one more cast.
 - Enter leaves fewer than four letters at the prompt, to be finished. It empties the prompt of anything else.
 - Ctrl-Z and Ctrl-L count as other keys in the menu and at its questions, so there they only close it.

@@ -5,6 +5,7 @@ import ./chase { Chase }
 import ./loki
 import ./look { capitals, run }
 import ./word
+import ./river
 
 // The name of the panel's list, for scrolling it.
 pub const list_name = "casts"
@@ -20,7 +21,7 @@ pub fn show(current: Chase, width: ui.Length) {
 
 fn row(current: Chase, turn: Size) -> List<Run> {
   clue = current.clues[turn]
-  is_standing = current.clues.size - turn <= chase.net_count
+  is_standing = current.clues.size - turn <= river.net_count
   mark = if is_standing { "#" } else { " " }
   [
     run("{turn + 1}".pad_start(3), look.faint),

@@ -7,9 +7,6 @@ import ./loki
 import ./river
 import ./word { Position, Word, letters_apart }
 
-// How many of the latest nets stay in the water.
-pub const net_count = 5
-
 // What the player learned from one cast. `changed` is none if Loki couldn't move.
 pub data Clue { net: Word, distance: Int, changed: Position? }
 
@@ -98,7 +95,7 @@ pub fn Chase.begin(edit rng: Rng) -> Chase {
 
   loop {
     start = rng.choice(river.built_in) else panic("the built-in list has words")
-    if river.ways_out(river.built_in, start, []).size > net_count {
+    if river.ways_out(river.built_in, start, []).size > river.net_count {
       return Chase.new(Frozen.of(river.built_in), start)
     }
   }
@@ -114,7 +111,7 @@ pub fn Chase.latest_nets(self, count: Size) -> List<Word> {
 }
 
 // Returns the nets that will still be standing after another cast.
-pub fn Chase.lasting_nets(self) -> List<Word> { @latest_nets(net_count - 1) }
+pub fn Chase.lasting_nets(self) -> List<Word> { @latest_nets(river.lasting_count) }
 
 // Returns the words that he could swim to from `place`, unless the next net lands on them. The
 // oldest of five nets is lifted before he next moves, so it doesn't close anything here.
@@ -125,6 +122,8 @@ pub fn Chase.ways_out(self, place: Word) -> List<Word> {
         and letters_apart(place, to) == 1
         and every turn, clue in @clues { @clues.size - turn > 4 or clue.net != to })
   }
+
+  claim result.size == river.way_count(@words, place, @clues.last_items(4).map(clue => clue.net))
 
   river.ways_out(@words, place, @lasting_nets())
 }
@@ -199,6 +198,9 @@ pub fn Chase.cast(edit self, net: Word, edit rng: Rng) {
     @hiding_places = hiding.after_move(@words, places, changed, nets)
     @clues.push(Clue { net, distance, changed })
     @route.push(next)
+
+    // The nets that he counted are the ones that the panel now counts.
+    prove nets.last_items(4) == @clues.last_items(4).map(clue => clue.net)
     proof keeps_fitting_clues(@words, old @clues, @clues, nets, places, @hiding_places)
   } else {
     // His word is no secret any more.

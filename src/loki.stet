@@ -9,7 +9,7 @@ const fright_distance = 1
 pub fn is_frightened(distance: Int) -> Bool { distance <= fright_distance }
 
 // Returns his next word, or none at a dead end. He wanders at random until he's frightened, and
-// then bolts for narrow water. That's what lets a player drive him.
+// then bolts for narrow water. That's what lets a player drive him. `nets` has the oldest first.
 pub fn next_word(words: [Word], here: Word, nets: [Word], distance: Int, edit rng: Rng) -> Word? {
   claim if result is some(to) {
     words.has(to) and letters_apart(here, to) == 1 and not nets.has(to)
@@ -19,17 +19,19 @@ pub fn next_word(words: [Word], here: Word, nets: [Word], distance: Int, edit rn
     every to in words { letters_apart(here, to) != 1 or nets.has(to) }
   }
 
-  // After a net within one letter, no open word has fewer ways out than the one that he takes.
+  // After a net within one letter, no open word has fewer ways out than the one that he takes. The
+  // oldest of five nets closes none of those.
   claim if distance <= 1 and result is some(to) {
     every other in words {
       letters_apart(here, other) != 1
         or nets.has(other)
-        or way_count(words, to, nets) <= way_count(words, other, nets)
+        or way_count(words, to, nets.last_items(4)) <= way_count(words, other, nets.last_items(4))
     }
   }
 
   ways = river.ways_out(words, here, nets)
-  rng.choice(if is_frightened(distance) { narrowest(words, ways, nets) } else { ways })
+  lasting = nets.last_items(river.lasting_count)
+  rng.choice(if is_frightened(distance) { narrowest(words, ways, lasting) } else { ways })
 }
 
 // Returns those of `ways` that have the fewest ways out of their own.

@@ -29,4 +29,13 @@ test "nets make a way narrower, and he picks at random among equals" {
   expect choices("bald bond", 1) == ["bold", "colt"]
 }
 
+test "the oldest of five nets doesn't make a way narrower, but he can't swim into it" {
+  expect choices("word lynx lynx lynx", 1) == ["colt", "cord"]
+  expect choices("word lynx lynx lynx lynx", 1) == ["colt"]
+  expect choices("colt lynx lynx lynx lynx", 1) == ["cord"]
+
+  // A word that's cast again is closed by its newer net.
+  expect choices("word lynx lynx lynx word", 1) == ["colt", "cord"]
+}
+
 test "he has no move at a dead end" { expect choices("bold cord colt", each(0..=4)).is_empty() }

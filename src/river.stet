@@ -25,3 +25,10 @@ pub fn ways_out(words: [Word], from: Word, nets: [Word]) -> List<Word> {
 
   words.filter(to => from.distance(to) == 1 and not nets.has(to))
 }
+
+// How many of the latest nets stay in the water.
+pub const net_count = 5
+
+// How many of those count against a word's ways out. The oldest of five is lifted before Loki next
+// moves.
+pub const lasting_count = net_count - 1

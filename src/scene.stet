@@ -4,9 +4,10 @@ import extra/tui { Frame, Style }
 import ./chase { Chase }
 import ./look { capitals }
 import ./word { Word }
+import ./river
 
 pub const height = 5
-pub const min_width = nets_left + chase.net_count * min_net_spacing
+pub const min_width = nets_left + river.net_count * min_net_spacing
 
 const salmon_left = 2
 const nets_left = 23
@@ -64,9 +65,9 @@ fn draw_salmon(edit frame: Frame, current: Chase) {
 
 // The newest net is nearest to the salmon.
 fn draw_nets(edit frame: Frame, current: Chase) {
-  spacing = min((frame.columns - nets_left) / chase.net_count, max_net_spacing)
-  for age, net in current.latest_nets(chase.net_count).reversed() {
-    will_lift = age == chase.net_count - 1 and current.outcome is :under_way
+  spacing = min((frame.columns - nets_left) / river.net_count, max_net_spacing)
+  for age, net in current.latest_nets(river.net_count).reversed() {
+    will_lift = age == river.net_count - 1 and current.outcome is :under_way
     draw_net(edit frame, nets_left + age * spacing, net, will_lift)
   }
 }

@@ -6,6 +6,7 @@ import ./app { App }
 import ./chase { Chase }
 import ./look { capitals, run }
 import ./word { Word }
+import ./river
 
 // The name of the part that scrolls, whatever it shows.
 const list_name = "side"
@@ -19,7 +20,7 @@ const max_detailed_places = 30
 const rules = """
   Loki is a salmon, hiding at a four-letter word. Type a word to cast a net there. You hear how many letters away he is. Then he must change one letter, and you see which.
 
-  Your last {chase.net_count} nets stay in the water and block him. He leaps clear of one that lands on him, so only a dead end will hold him.
+  Your last {river.net_count} nets stay in the water and block him. He leaps clear of one that lands on him, so only a dead end will hold him.
 
   A net within one letter scares him into the word with the fewest ways out. Drive him!
   """
