@@ -46,6 +46,13 @@ fn panels(frame: Frame) -> (List<Text>, List<Text>) {
   (left.filter(line => not line.is_empty()), right.filter(line => not line.is_empty()))
 }
 
+// Returns the hiding places on the screen, and whether they have their ways out.
+fn listed_places(frame: Frame) -> (List<Text>, Bool) {
+  lines = panels(frame).1
+  if lines[0] == "at open ways out" { return (lines[1..].map(line => "{line[..4]}"), true) }
+  (lines.flat_map(line => line.words().map(place => "{place}")), false)
+}
+
 fn check_log(played: Played, casts: Int) {
   rows = List.filled_by(casts, turn => {
     mark = if turn >= casts - 5 { "#" } else { "" }
@@ -75,13 +82,7 @@ fn check_salmon(played: Played, turn: Int) {
 // Returns whether the list was short enough to have the ways out.
 fn check_hiding_places(played: Played, casts: Int) -> Bool {
   lines = panels(played.frames[casts]).1
-  has_ways = lines[0] == "at open ways out"
-  places = if has_ways {
-    lines[1..].map(line => "{line[..4]}")
-  } else {
-    lines.flat_map(line => line.words().map(place => "{place}"))
-  }
-
+  (places, has_ways) = listed_places(played.frames[casts])
   expect places.has(played.route[casts]) and has_ways == (places.size <= 30)
   expect played.frames[casts].text().contains(" {places.size.with_commas()} hiding place")
   if not has_ways { return false }
@@ -131,4 +132,25 @@ test "a frightened Loki takes HEEL, with 6 ways out, over REEL, with 7" {
   expect screen.contains("HEEL  6 ")
   _ = game.press("{escape}gg")
   expect game.route().join(" ") == "FELL FEEL PEEL KEEL PEEL REEL REEF BEEF BEEN KEEN KEEL HEEL"
+}
+
+test "the list leaves out the words that a frightened Loki would pass over" {
+  var game = Game.new((200, 120), seed: 215)
+  expect listed_places(game.frame_after("\t{casts_to_reef}BEEF\r")).0 == ["BEEN"]
+  expect listed_places(game.frame_after("BEEN\rKEEN\rKEEL\r")).0 == ["HEEL"]
+}
+
+test "the list allows for his start in open water" {
+  var game = Game.new((200, 120), seed: 1)
+  expect game.press("\t").contains(" 1,355 hiding places ")
+  expect game.press("FISH\r").contains(" 1,065 hiding places ")
+  frame = game.frame_after("PIKE\r")
+  expect frame.text().contains(" 663 hiding places ") and listed_places(frame).0.has("NAGS")
+}
+
+test "the list allows for both his start and a bolt from it" {
+  var game = Game.new((200, 120), seed: 1)
+  frame = game.frame_after("\tMOPS\r")
+  expect frame.text().contains("1 #MOPS  1 away  ◆··· 1st")
+  expect listed_places(frame).0.sorted() == ["HOPS", "OOPS", "POPS", "ZAPS", "ZOOS"]
 }
