@@ -28,6 +28,10 @@ fn play(seed: Int) -> Played {
 
 fn apart(a: Str, b: Str) -> Int { [0, 1, 2, 3].count(at => a[at] != b[at]) }
 
+fn open_neighbors(place: Str, nets: [Text]) -> List<Text> {
+  all_words.filter(to => apart(place, to) == 1 and not nets.has(to))
+}
+
 fn Played.distance(self, turn: Int) -> Int { apart(@nets[turn], @route[turn]) }
 
 fn Played.changed(self, turn: Int) -> Int {
@@ -90,7 +94,7 @@ fn check_hiding_places(played: Played, casts: Int) -> Bool {
   // Four nets will still be standing beside the next one.
   lasting = played.nets[..casts].last_items(4)
   for at, place in places {
-    ways = all_words.filter(to => apart(place, to) == 1 and not lasting.has(to))
+    ways = open_neighbors(place, lasting)
     advice = match ways {
       [] => "a dead end: any cast will do"
       [last] => "{last.lower_ascii()}, his last way out"
@@ -122,6 +126,35 @@ test "every screen of a chase agrees with the route that's revealed" {
   expect ending.contains(
     "Caught in {played.nets.size} casts! With no way out of {played.route[played.route.size - 1]},"
   )
+}
+
+// Returns where the rules let him go from `place`, once the last of `casts` has landed.
+fn allowed_moves(place: Str, casts: [Text]) -> List<Text> {
+  ways = open_neighbors(place, casts.last_items(5))
+  if apart(place, casts[casts.size - 1]) > 1 { return ways }
+
+  widths = ways.map(way => open_neighbors(way, casts.last_items(4)).size)
+  ways.filter(way => open_neighbors(way, casts.last_items(4)).size == widths.min())
+}
+
+// The model follows every route that the rules and the clues allow.
+test "every screen lists just the words where he could be" {
+  set_time_limit(120s)
+  played = play(each(0..4))
+  var possible = Set.of(all_words.filter(start => open_neighbors(start, []).size > 5))
+  for turn in 0..played.route.size {
+    expect listed_places(played.frames[turn]).0.sorted() == possible.keys().sorted()
+    if turn == played.route.size - 1 { break }
+
+    var reached = Set<Text>()
+    at = played.changed(turn)
+    for from in possible {
+      if apart(from, played.nets[turn]) != played.distance(turn) { continue }
+      reached.extend(allowed_moves(from, played.nets[..=turn]).filter(to => to[at] != from[at]))
+    }
+
+    possible = reached
+  }
 }
 
 const casts_to_reef = "ILLS\rEGOS\rYURT\rNEAP\rJAPE\rBLAB\rREEF\r"
