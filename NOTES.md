@@ -3,7 +3,6 @@
 ## Open questions about the spec
 - **Does a net that lands right on Loki catch him?** The spec gives one way to win, a dead end, and if a hit won too, nobody would need to build one. So he leaps clear of that net, as he does in the myth, provided that he has a way out. The net then stands like any other, and he can't swim back into it.
 - **How does he choose his next word?** The spec only says that he can be driven. A salmon who always picks at random took a simulated player about 70 casts to corner. So a net within one letter of him frightens him into the narrowest water that he can reach, which brings that down to about 16.
-- **Should the hiding places allow for his fright, and for his start in open water?** They don't, so they list words that he can't be at, and the player is left to rule those out. Allowing for both would shorten the list, and make the game easier.
 
 ## Rules that must always hold
 1. Loki is always at a word in the built-in list, and each move changes exactly one letter.
@@ -11,7 +10,7 @@
 3. What I'm told is true: how far my net was from him, which position he changed, and the ways out of each hiding place.
 4. I win exactly when he has nowhere to go.
 5. The route that I see at the end is the one that he swam. It's never rewritten, and I can't see it sooner: until then, the screen tells me nothing about him that the clues don't.
-6. The list of hiding places always includes the true one.
+6. The list of hiding places always includes the true one, and he could be at each of them, given all the rules and what I've been told. It depends on nothing else.
 7. A mistyped word costs me nothing, whatever its length, and any word in the list is cast as I typed it.
 8. Scrolling a panel skips none of it, however short the window is.
 9. A chase under way is given up, or quit from the menu, only when I've been asked and have confirmed it.

@@ -17,9 +17,11 @@ pub type NotInRiver { pub word: Word }
 // `route[turn]` is where Loki was when the net of `clues[turn]` landed.
 pub type Chase {
   pub readonly words: Frozen<List<Word>>,
+  // The words that he might have started at, as far as the player knows.
+  pub readonly starts: Frozen<List<Word>>,
   pub readonly clues: List<Clue> = [],
   pub readonly outcome: Outcome = :under_way,
-  // Every word that fits the clues and the nets, in the order of `words`.
+  // Every word that fits the rules and the clues, in the order of `words`.
   pub readonly hiding_places: List<Word>,
   route: List<Word>,
 }
@@ -49,7 +51,7 @@ pub type Chase {
 
   // During the chase, the hiding places are just the words that fit the clues, in the list's order.
   claim if @outcome is :under_way {
-    @hiding_places == @words.filter(place => fits_clues(@words, @clues, place))
+    @hiding_places == @words.filter(place => fits_clues(@words, @starts, @clues, place))
   }
 
   // The past is never rewritten, and a chase that's over stays as it ended.
@@ -57,33 +59,42 @@ pub type Chase {
     if (old @outcome) is :under_way { @continues(old self) } else { identical(self, old self) }
   }
 
-// Whether some route that ends at `place` would have given these clues.
-spec fn fits_clues(words: [Word], clues: [Clue], place: Word) -> Bool {
+// The words of the latest casts, the oldest first.
+spec fn last_nets(clues: [Clue], count: Size) -> [Word] {
+  clues.last_items(count).map(clue => clue.net)
+}
+
+// Whether some route that the rules allow, from one of `starts` to `place`, gives these clues.
+spec fn fits_clues(words: [Word], starts: [Word], clues: [Clue], place: Word) -> Bool {
   claim if result { words.has(place) }
 
-  clue = clues.last() else return words.has(place)
-  words.has(place)
-    and (every turn, cast in clues { clues.size - turn > 5 or cast.net != place })
-    and clue.changed is some(at)
-    and any from in words {
-      fits_clues(words, clues[..clues.size - 1], from)
-        and letters_apart(clue.net, from) == clue.distance
-        and letters_apart(from, place) == 1
-        and from.letters[at] != place.letters[at]
-    }
+  clue = clues.last() else return words.has(place) and starts.has(place)
+  clue.changed is some(at) and any from in words {
+    fits_clues(words, starts, clues[..clues.size - 1], from)
+      and letters_apart(clue.net, from) == clue.distance
+      and loki.may_swim(words, from, place, last_nets(clues, 5), clue.distance)
+      and from.letters[at] != place.letters[at]
+  }
 }
 
-pub fn Chase.new(take words: Frozen<List<Word>>, start: Word) -> Chase {
-  require words.has(start)
+pub fn Chase.new(
+  take words: Frozen<List<Word>>,
+  take starts: Frozen<List<Word>>,
+  start: Word,
+) -> Chase {
+  require words.has(start) and starts.has(start)
 
   claim result.route == [start] and result.outcome is :under_way and result.words == words
+  claim result.starts == starts
 
-  Chase { hiding_places: copy words[..], words, route: [start] }
+  Chase { hiding_places: words.filter(place => starts.has(place)), words, starts, route: [start] }
 }
 
-// Whether he started at a word with more than five neighbors.
+// Whether he started at a word with more than five neighbors, and might have started at any such.
 pub spec fn Chase.began_in_open_water(self) -> Bool {
-  river.way_count(river.built_in, @route[0], []) > 5
+  river.way_count(river.built_in, @route[0], []) > 5 and every place in river.built_in {
+    @starts.has(place) == (river.way_count(river.built_in, place, []) > 5)
+  }
 }
 
 // Starts a chase in the built-in river, at a word with more ways out than there are nets.
@@ -95,8 +106,8 @@ pub fn Chase.begin(edit rng: Rng) -> Chase {
 
   loop {
     start = rng.choice(river.built_in) else panic("the built-in list has words")
-    if river.ways_out(river.built_in, start, []).size > river.net_count {
-      return Chase.new(Frozen.of(river.built_in), start)
+    if river.open_water.places.has(start) {
+      return Chase.new(Frozen.of(river.built_in), Frozen.of(river.open_water.places), start)
     }
   }
 }
@@ -123,7 +134,7 @@ pub fn Chase.ways_out(self, place: Word) -> List<Word> {
         and every turn, clue in @clues { @clues.size - turn > 4 or clue.net != to })
   }
 
-  claim result.size == river.way_count(@words, place, @clues.last_items(4).map(clue => clue.net))
+  claim result.size == river.way_count(@words, place, last_nets(@clues, 4))
 
   river.ways_out(@words, place, @lasting_nets())
 }
@@ -140,6 +151,7 @@ spec fn Chase.is_closed_by(self, net: Word) -> Bool {
 // Whether this is the chase that `earlier` was, perhaps some turns later.
 pub spec fn Chase.continues(self, earlier: Chase) -> Bool {
   @words == earlier.words
+    and @starts == earlier.starts
     and earlier.route.is_prefix_of(@route)
     and earlier.clues.is_prefix_of(@clues)
 }
@@ -158,7 +170,7 @@ spec fn Chase.has_bolted(self) -> Bool {
   if @route.size < 2 { return false }
 
   (from, to) = (@route[@route.size - 2], @route[@route.size - 1])
-  nets = @clues[max(@clues.size - 5, 0)..].map(clue => clue.net)
+  nets = last_nets(@clues, 5)
   every other in @words {
     letters_apart(from, other) != 1
       or nets.has(other)
@@ -195,13 +207,13 @@ pub fn Chase.cast(edit self, net: Word, edit rng: Rng) {
   places = hiding.at_distance(@hiding_places, net, distance)
   if loki.next_word(@words, here, nets, distance, edit rng) is some(next) {
     changed = here.changed_position(next) else panic("Loki moves by one letter")
-    @hiding_places = hiding.after_move(@words, places, changed, nets)
+    @hiding_places = hiding.after_move(@words, places, nets, distance, changed)
     @clues.push(Clue { net, distance, changed })
     @route.push(next)
 
     // The nets that he counted are the ones that the panel now counts.
-    prove nets.last_items(4) == @clues.last_items(4).map(clue => clue.net)
-    proof keeps_fitting_clues(@words, old @clues, @clues, nets, places, @hiding_places)
+    prove nets == last_nets(@clues, 5) and nets.last_items(4) == last_nets(@clues, 4)
+    proof keeps_fitting_clues(@words, @starts, old @clues, @clues, nets, places, @hiding_places)
   } else {
     // His word is no secret any more.
     @hiding_places = [here]
@@ -228,7 +240,7 @@ pub fn Chase.revealed_route(self) -> List<Word>? {
 // Two chases that are under way and gave the same clues differ in nothing but their private routes.
 pub proof fn clues_are_all_that_shows(a: Chase, b: Chase) {
   require a.outcome is :under_way and b.outcome is :under_way
-  require identical(a.words, b.words) and a.clues == b.clues
+  require identical(a.words, b.words) and identical(a.starts, b.starts) and a.clues == b.clues
 
   claim identical(Chase { ..a, route: b.route }, b)
 }

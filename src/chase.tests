@@ -57,11 +57,16 @@ fn differences(a: Word, b: Word) -> List<Int> {
   [0, 1, 2, 3].filter(at => a.text()[at] != b.text()[at])
 }
 
-// The model follows every route that the clues allow, one word at a time.
+fn pond_ways(from: Word, nets: [Word]) -> List<Word> {
+  spell_all(pond).filter(to => differences(from, to).size == 1 and not nets.has(to))
+}
+
+// The model follows every route that the rules and the clues allow, one word at a time.
 test "the hiding places are just the ends of the routes that fit" (seed: u8, casts: List<u8>) {
   words = spell_all(pond)
-  var rng = random.new(seed), possible = Set.of(words), nets = List<Word>()
-  var chase = Chase.new(Frozen.of(words), words[seed % words.size])
+  starts = each(words, spell_all("core cold ward"))
+  var rng = random.new(seed), possible = Set.of(starts), nets = List<Word>()
+  var chase = Chase.new(Frozen.of(words), Frozen.of(starts), starts[seed % starts.size])
   for choice in casts {
     net = words[choice % words.size]
     chase.cast(net, edit rng)
@@ -73,8 +78,11 @@ test "the hiding places are just the ends of the routes that fit" (seed: u8, cas
     var reached = Set<Word>()
     for from in possible {
       if differences(from, net).size != clue.distance { continue }
-      for to in words {
-        if differences(from, to) == [changed] and not nets.has(to) { reached.add(to) }
+      ways = pond_ways(from, nets)
+      fewest = ways.map(way => pond_ways(way, nets.last_items(4)).size).min()
+      for to in ways {
+        if clue.distance <= 1 and pond_ways(to, nets.last_items(4)).size != fewest { continue }
+        if differences(from, to) == [changed] { reached.add(to) }
       }
     }
 
@@ -110,19 +118,21 @@ test "a sensible player usually wins in 10 to 25 casts" {
 // Returns the chase as it would be if Loki had swum some other route with the same clues, and were
 // now at `end`.
 pub fn rerouted(chase: Chase, end: Word, edit rng: Rng) -> Chase {
-  var places: List<List<Word>> = [copy chase.words[..]]
+  var places: List<List<Word>> = [copy chase.starts[..]]
   for turn, clue in chase.clues {
     changed = clue.changed else panic("the chase is over")
     nets = chase.clues[..turn + 1].last_items(5).map(cast => cast.net)
     near = hiding.at_distance(places[turn], clue.net, clue.distance)
-    places.push(hiding.after_move(chase.words, near, changed, nets))
+    places.push(hiding.after_move(chase.words, near, nets, clue.distance, changed))
   }
 
   var route: List<Word> = [end]
   for turn, clue in reverse chase.clues {
+    nets = chase.clues[..turn + 1].last_items(5).map(cast => cast.net)
     sources = places[turn].filter(
       from => from.distance(clue.net) == clue.distance
         and from.changed_position(route[0]) == clue.changed
+        and loki.moves(chase.words, from, nets, clue.distance).has(route[0])
     )
     route.insert(0, rng.choice(sources) else panic("no route with these clues ends there"))
   }

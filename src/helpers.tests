@@ -8,10 +8,11 @@ pub fn spell(text: Str) -> Word { Word.parse(text) else panic("that isn't four l
 
 pub fn spell_all(text: Str) -> List<Word> { text.words().map(entry => spell(entry)) }
 
-// Starts Loki at the first of these words, and casts each of the nets.
+// Starts Loki at the first of these words, and casts each of the nets. For all that the player
+// knows, he started at any of them.
 pub fn played(words: Str, nets: Str) -> Chase {
   list = spell_all(words)
-  var chase = Chase.new(Frozen.of(list), list[0]), rng = random.new(1)
+  var chase = Chase.new(Frozen.of(list), Frozen.of(list), list[0]), rng = random.new(1)
   for net in spell_all(nets) { chase.cast(net, edit rng) }
   chase
 }
@@ -21,6 +22,12 @@ pub fn plain_text(runs: [Run]) -> Text { runs.map(run => run.text).join("") }
 // Plays as a person with the list of hiding places might. It casts at the narrowest place to
 // frighten him, and closes that place's ways out when there are only one or two.
 pub fn sensible_net(chase: Chase, edit rng: Rng) -> Word {
+  // The same casts can drive him round a ring of words forever, so then it lets him wander.
+  recent = chase.latest_nets(20)
+  if recent.last() is some(last) and recent.count(net => net == last) >= 3 {
+    return rng.choice(chase.words) else panic("none")
+  }
+
   places = rng.sample(chase.hiding_places, 30)
   nets = chase.lasting_nets()
   target = places.min_by(place => river.ways_out(chase.words, place, nets).size) else panic("none")

@@ -1,4 +1,5 @@
 // Works out where Loki could be. Nothing here is told where he really is.
+import ./loki
 import ./word { Position, Word, letters_apart }
 
 // Returns those of `places` that are this far from the net.
@@ -10,17 +11,30 @@ pub fn at_distance(places: [Word], net: Word, distance: Int) -> List<Word> {
   places.filter(place => net.distance(place) == distance)
 }
 
-// Returns the words without a net that one of `places` becomes by a change at this position.
-pub fn after_move(words: [Word], places: [Word], changed: Position, nets: [Word]) -> List<Word> {
+// Returns the words that he could reach from one of `places` by a change at this position, after a
+// net at this distance.
+pub fn after_move(
+  words: [Word],
+  places: [Word],
+  nets: [Word],
+  distance: Int,
+  changed: Position,
+) -> List<Word> {
   claim every to: Word {
-    result.has(to)
-      == (words.has(to) and not nets.has(to) and any from in places {
-        letters_apart(from, to) == 1 and from.letters[changed] != to.letters[changed]
-      })
+    result.has(to) == any from in places {
+      loki.may_swim(words, from, to, nets, distance)
+        and from.letters[changed] != to.letters[changed]
+    }
   }
 
   // They're in the order of `words`.
   claim result == words.filter(to => result.has(to))
 
-  words.filter(to => not nets.has(to) and places.any(from => from.changed_position(to) == changed))
+  var reached = Set<Word>()
+  for from in places {
+    moves = loki.moves(words, from, nets, distance)
+    reached.extend(moves.filter(to => from.letters[changed] != to.letters[changed]))
+  }
+
+  words.filter(to => reached.has(to))
 }

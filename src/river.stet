@@ -5,6 +5,17 @@ const word_file: [u8] = embed "words.txt"
 
 pub const built_in: List<Word> = parse(word_file)
 
+// The words that Loki can start at. Each has more ways out than there are nets.
+pub const open_water = find_open_water()
+
+// A proof only knows a large constant by its type, so the rule is stated here.
+pub type OpenWater { pub readonly places: List<Word> }
+  claim every place in built_in { @places.has(place) == (way_count(built_in, place, []) > 5) }
+
+fn find_open_water() -> OpenWater {
+  OpenWater { places: built_in.filter(place => ways_out(built_in, place, []).size > net_count) }
+}
+
 // The built-in list is parsed during the build, so a misspelled entry stops that.
 pub fn parse(text: [u8]) -> List<Word> {
   text.words().map(entry => Word.parse(entry) else panic("a word must be four lower-case letters"))

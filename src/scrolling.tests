@@ -48,11 +48,14 @@ fn shrunk(keys: Str, panel: Size, size: (Int, Int)) -> (Game, Set<Text>) {
 // With seed 215, the first of these leaves a packed list of hiding places, and the second a short
 // one that has their ways out.
 const early_casts = "ills\regos\ryurt\rneap\r"
+const close_casts = "{early_casts}seed\r"
+
 const late_casts = "{early_casts}jape\rblab\rreef\rbeef\rbeen\r"
 
 test "paging either way skips nothing in the rules, the hiding places or the route" {
   set_time_limit(120s)
-  keys = each("", "{early_casts}\t", "{late_casts}\t", "{late_casts}{late_casts}{late_casts}\x1bgg")
+  keys =
+    each("", "{early_casts}\t", "{close_casts}\t", "{late_casts}{late_casts}{late_casts}\x1bgg")
 
   // These start at the shortest window in which the panel has a row, in each layout.
   size = each((80, each(8..=13)), (40, each(11..=18)))

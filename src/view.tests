@@ -148,7 +148,7 @@ test "a key that has no job does nothing" {
 }
 
 test "Tab shows the hiding places in place of the rules, and hides them again" {
-  expect screen_after("\t").contains("ABET ABLE") and not screen_after("\t").contains("Drive him!")
+  expect screen_after("\t").contains("ACES AGES") and not screen_after("\t").contains("Drive him!")
   expect screen_after("fi\t\t") == screen_after("fi")
 }
 
