@@ -97,6 +97,31 @@ test "Loki starts in open water" (seed: Int) {
   expect river.built_in.count(other => differences(chase.route[0], other).size == 1) > 5
 }
 
+// These were recorded from an earlier version. They have wandering, bolts and a win.
+test "a seed and its casts keep giving the same route" {
+  (seed, nets, route) = each(
+    (
+      42,
+      "none gunk body gore mica hell body sump bony foxy foxy",
+      "bone bony boxy foxy boxy foxy boxy foxy boxy foxy boxy",
+    ),
+    (
+      79,
+      "husk jibe vile visa vibe edge vice pier live call dice mice",
+      "vise vibe vise visa vise vice dice nice lice nice mice mica",
+    ),
+    (
+      93,
+      "jeer bier tied pies swat tier tips tins tick tips ties",
+      "beer bier tier pier tier ties tics ties tics ties tics",
+    ),
+  )
+  var rng = random.new(seed)
+  var chase = Chase.begin(edit rng)
+  for net in spell_all(nets) { chase.cast(net, edit rng) }
+  expect chase.revealed_route() == spell_all(route)
+}
+
 test "a sensible player usually wins in 10 to 25 casts" {
   set_time_limit(120s)
   var lengths = List<Int>()
