@@ -292,14 +292,20 @@ pub fn casts_what_is_typed(edit state: App, net: Word) -> ProofOnly<Bool> {
 // Enter, costs nothing.
 pub fn refuses_what_is_mistyped(edit state: App, letters: [u8]) {
   require state.chase.outcome is :under_way and state.menu is :closed and state.typed.is_empty()
-  require every letter in letters { 'a' <= letter <= 'z' }
-  proved require every net in river.built_in { not net.is_spelled(letters) }
+  require every letter in letters { letter is 'a'..='z' | 'A'..='Z' }
+  proved require every net in river.built_in {
+    not net.is_spelled(letters.map(letter => letter.lower_ascii()))
+  }
 
   claim state.has_same_game(old state) and state.refusal is not none
 
   for at, letter in letters {
     invariant state.has_same_game(old state) and state.menu is :closed
-    invariant if at <= 4 { state.typed.bytes == letters[..at] } else { state.typed.size > 4 }
+    invariant if at <= 4 {
+      state.typed.bytes == letters[..at].map(letter => letter.lower_ascii())
+    } else {
+      state.typed.size > 4
+    }
 
     _ = press(edit state, :char(Char(letter)))
   }
