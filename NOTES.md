@@ -1,8 +1,7 @@
 # Notes
 
 ## Open questions about the spec
-- **Does a net that lands right on Loki catch him?** The spec gives one way to win, a dead end, and if a hit won too, nobody would need to build one. So he leaps clear of that net, as he does in the myth, provided that he has a way out. The net then stands like any other, and he can't swim back into it.
-- **How does he choose his next word?** The spec only says that he can be driven. A salmon who always picks at random took a simulated player about 70 casts to corner. So a net within one letter of him frightens him into the narrowest water that he can reach, which brings that down to about 16.
+None.
 
 ## Rules that must always hold
 1. Loki is always at a word in the built-in list, and each move changes exactly one letter.
@@ -17,7 +16,7 @@
 
 ## Other rules that a player would notice
 - A turn goes in this order: the new net lands and the oldest is lifted, its distance from Loki is told, and then he moves.
-- Loki starts at a word with more than five neighbors, so he never starts in a place that nets could close.
+- A net that lands right on Loki frightens him, and only catches him if he has no way out. It then stands like any other.
 - A word can be cast again. That uses a turn and another of the five nets.
 - There's no limit on casts, and no way to lose but giving up.
 - The ways out that are listed for a hiding place ignore the oldest of five nets, since it's lifted before he next moves. A frightened Loki counts them in the same way, though he can't swim into any of the five, and he chooses at random among equals.
@@ -25,5 +24,5 @@
 - Enter leaves fewer than four letters at the prompt, to be finished. It empties the prompt of anything else.
 - Ctrl-Z and Ctrl-L count as other keys in the menu and at its questions, so there they only close it.
 - Alt with a key counts as Esc and then that key. So Alt-Backspace opens the menu and closes it again, and erases nothing.
-- Pasted text is ignored, as are the mouse and any key that the terminal library doesn't know, such as the keypad's 5 without Num Lock. They leave a question open.
+- Pasted text is ignored, as is any key that the terminal library doesn't know, such as the keypad's 5 without Num Lock. Neither closes the menu or a question.
 - The best score lasts until the program ends. Nothing is saved.
