@@ -33,9 +33,7 @@ proof fn keeps_fitting_clues(
     == words.filter(to => fits_clues(words, starts, clues, to))
 
   // One step of `fits_clues` is just what a turn works out.
-  prove every to in words { after.has(to) == fits_clues(words, starts, clues, to) } by {
-    unfold fits_clues(words, starts, clues, to) 1
-  }
+  prove every to in words { after.has(to) == fits_clues(words, starts, clues, to) }
 
   // Two filters that agree on each word give one list, in one order.
   filter_same(words, to => after.has(to), to => fits_clues(words, starts, clues, to))

@@ -59,7 +59,6 @@ fn narrowest(words: [Word], ways: [Word], nets: [Word]) -> List<Word> {
   for at, way in ways {
     invariant best.is_empty() == (at == 0)
     invariant every kept in best { ways.has(kept) and way_count(words, kept, nets) == fewest }
-    invariant every other in ways[..at] { fewest <= way_count(words, other, nets) }
     invariant every other in ways[..at] {
       best.has(other) or fewest < way_count(words, other, nets)
     }
