@@ -5,24 +5,36 @@ None.
 
 ## Rules that must always hold
 1. Loki is always at a word in the built-in list, and each move changes exactly one letter.
-2. Loki never swims into a standing net, and the standing nets are my last five.
+2. Loki never swims into a standing net, and the standing nets are my last five, or my last four in the Rapids.
 3. What I'm told is true: how far my net was from him, which position he changed, and the ways out of each hiding place.
-4. I win exactly when he has nowhere to go.
+4. I catch him exactly when he has nowhere to go.
 5. The route that I see at the end is the one that he swam. It's never rewritten, and I can't see it sooner: until then, the screen tells me nothing about him that the clues don't.
-6. The list of hiding places always includes the true one, and he could be at each of them, given all the rules and what I've been told. It depends on nothing else.
+6. The list of hiding places always includes the true one, and he could be at each of them, given all the rules, which in a hunt are that reach's, and what I've been told. It depends on nothing else.
 7. A mistyped word costs me nothing, whatever its length, and any word in the list is cast as I typed it.
 8. Scrolling a panel skips none of it, however short the window is.
 9. A chase under way is given up, or quit from the menu, only when I've been asked and have confirmed it.
+10. Stopping and resuming changes nothing: a hunt goes on exactly as it would have, Loki's later choices included.
+11. My casts left are always 30, plus 20 for each of the first three reaches cleared, less every cast made. I never cast with none left.
+12. The record never gets worse.
+13. Each cast, giving up and each new chase of a hunt is saved before I see its result. If the save fails, the hunt is as it was.
+14. A file that isn't a sound saved hunt, or that another hunt is using, is left as it was. Without `--hunt`, no file is touched.
 
 ## Other rules that a player would notice
 - A turn goes in this order: the new net lands and the oldest is lifted, its distance from Loki is told, and then he moves.
 - A net that lands right on Loki frightens him, and only catches him if he has no way out. It then stands like any other.
-- A word can be cast again. That uses a turn and another of the five nets.
-- There's no limit on casts, and no way to lose but giving up.
-- The ways out that are listed for a hiding place ignore the oldest of five nets, since it's lifted before he next moves. A frightened Loki counts them in the same way, though he can't swim into any of the five, and he chooses at random among equals.
+- A word can be cast again. That uses a turn and another of the standing nets.
+- Outside a hunt there's no limit on casts, and no way to lose but giving up.
+- The ways out that are listed for a hiding place ignore the oldest of five nets, since it's lifted before he next moves. A frightened Loki counts them in the same way, though he can't swim into any of the five, and he chooses at random among equals. In the Rapids, read four for five.
 - Loki is caught when it's his turn and he can't move. If he swims into a dead end by himself, it takes one more cast.
-- Enter leaves fewer than four letters at the prompt, to be finished. It empties the prompt of anything else.
+- Enter leaves fewer than four letters at the prompt, to be finished. It empties the prompt of anything else, even a cast that couldn't be saved.
 - Ctrl-Z and Ctrl-L count as other keys in the menu and at its questions, so there they only close it.
 - Alt with a key counts as Esc and then that key. So Alt-Backspace opens the menu and closes it again, and erases nothing.
 - Pasted text is ignored, as is any key that the terminal library doesn't know, such as the keypad's 5 without Num Lock. Neither closes the menu or a question.
-- The best score lasts until the program ends. Nothing is saved.
+- The best score of single chases lasts until the program ends. It isn't saved, and has nothing to do with the hunt's record.
+- Between two reaches, the screen names the one that was just cleared. No chase is under way, so there's nothing to give up, and one Q in the menu quits.
+- A reach that I gave up before casting is listed at the end with 0 casts.
+- The hunt that Space begins draws on Loki's luck where the last one left off. The seed only sets a hunt that's begun as the program starts.
+- A won or lost hunt isn't shown again at the next start. Only its record is kept.
+- An empty file isn't a sound saved hunt. The save file's folder has to exist already.
+- A hunt marks its file as in use by a lock on an empty file beside it, with `.lock` added to the name, which stays there. A symbolic link counts as the file that it leads to.
+- If the disk reports an error when the new save has already replaced the old, it counts as saved, so that the screen agrees with the file.
