@@ -2,10 +2,8 @@
 import extra/term_ui as ui
 import extra/tui { Run }
 import ./chase { Chase }
-import ./loki
 import ./look { capitals, run }
 import ./word
-import ./river
 
 // The name of the panel's list, for scrolling it.
 pub const list_name = "casts"
@@ -21,14 +19,14 @@ pub fn show(current: Chase, width: ui.Length) {
 
 fn row(current: Chase, turn: Size) -> List<Run> {
   clue = current.clues[turn]
-  is_standing = current.clues.size - turn <= river.net_count
+  is_standing = current.clues.size - turn <= current.rules.net_count
   mark = if is_standing { "#" } else { " " }
   [
     run("{turn + 1}".pad_start(3), look.faint),
     run(" {mark}{capitals(clue.net)}  ", if is_standing { look.net } else { look.faint }),
     run(
       "{clue.distance} away  ",
-      if loki.is_frightened(clue.distance) { look.strong } else { look.plain },
+      if current.rules.is_frightened(clue.distance) { look.strong } else { look.plain },
     ),
   ] + move_runs(current, turn)
 }

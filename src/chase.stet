@@ -5,6 +5,7 @@ import random { Rng }
 import ./hiding
 import ./loki
 import ./river
+import ./rules { Rules, frightens, standing }
 import ./word { Position, Word, letters_apart }
 
 // What the player learned from one cast. `changed` is none if Loki couldn't move.
@@ -16,6 +17,7 @@ pub type NotInRiver { pub word: Word }
 
 // `route[turn]` is where Loki was when the net of `clues[turn]` landed.
 pub type Chase {
+  pub readonly rules: Rules,
   pub readonly words: Frozen<List<Word>>,
   // The words that he might have started at, as far as the player knows.
   pub readonly starts: Frozen<List<Word>>,
@@ -41,9 +43,11 @@ pub type Chase {
       and @route[turn].letters[at] != @route[turn + 1].letters[at]
   }
 
-  // He has never swum into a net that was cast in that turn or the four before it.
+  // He has never swum into a net that was standing in that turn.
   claim every turn in 0..@route.size - 1 {
-    every cast in 0..=turn { turn - cast >= 5 or @clues[cast].net != @route[turn + 1] }
+    every cast in 0..=turn {
+      turn - cast >= standing(@rules) or @clues[cast].net != @route[turn + 1]
+    }
   }
 
   // The hiding places include the true one.
@@ -51,7 +55,7 @@ pub type Chase {
 
   // During the chase, the hiding places are just the words that fit the clues, in the list's order.
   claim if @outcome is :under_way {
-    @hiding_places == @words.filter(place => fits_clues(@words, @starts, @clues, place))
+    @hiding_places == @words.filter(place => fits_clues(@rules, @words, @starts, @clues, place))
   }
 
   // The past is never rewritten, and a chase that's over stays as it ended.
@@ -65,14 +69,20 @@ spec fn last_nets(clues: [Clue], count: Size) -> [Word] {
 }
 
 // Whether some route that the rules allow, from one of `starts` to `place`, gives these clues.
-spec fn fits_clues(words: [Word], starts: [Word], clues: [Clue], place: Word) -> Bool {
+spec fn fits_clues(
+  rules: Rules,
+  words: [Word],
+  starts: [Word],
+  clues: [Clue],
+  place: Word,
+) -> Bool {
   claim if result { words.has(place) }
 
   clue = clues.last() else return words.has(place) and starts.has(place)
   clue.changed is some(at) and any from in words {
-    fits_clues(words, starts, clues[..clues.size - 1], from)
+    fits_clues(rules, words, starts, clues[..clues.size - 1], from)
       and letters_apart(clue.net, from) == clue.distance
-      and loki.may_swim(words, from, place, last_nets(clues, 5), clue.distance)
+      and loki.may_swim(rules, words, from, place, last_nets(clues, standing(rules)), clue.distance)
       and from.letters[at] != place.letters[at]
   }
 }
@@ -81,13 +91,15 @@ pub fn Chase.new(
   take words: Frozen<List<Word>>,
   take starts: Frozen<List<Word>>,
   start: Word,
+  rules: Rules = :usual,
 ) -> Chase {
   require words.has(start) and starts.has(start)
 
   claim result.route == [start] and result.outcome is :under_way and result.words == words
-  claim result.starts == starts
+  claim result.starts == starts and result.rules == rules
 
-  Chase { hiding_places: words.filter(place => starts.has(place)), words, starts, route: [start] }
+  hiding_places = words.filter(place => starts.has(place))
+  Chase { rules, words, starts, hiding_places, route: [start] }
 }
 
 // Whether he started at a word with more than five neighbors, and might have started at any such.
@@ -98,16 +110,16 @@ pub spec fn Chase.began_in_open_water(self) -> Bool {
 }
 
 // Starts a chase in the built-in river, at a word with more ways out than there are nets.
-pub fn Chase.begin(edit rng: Rng) -> Chase {
+pub fn Chase.begin(edit rng: Rng, rules: Rules = :usual) -> Chase {
   claim result.words[..] == river.built_in
     and result.outcome is :under_way
     and result.clues.is_empty()
-  claim result.began_in_open_water()
+  claim result.began_in_open_water() and result.rules == rules
 
   loop {
     start = rng.choice(river.built_in) else panic("the built-in list has words")
     if river.open_water.places.has(start) {
-      return Chase.new(Frozen.of(river.built_in), Frozen.of(river.open_water.places), start)
+      return Chase.new(Frozen.of(river.built_in), Frozen.of(river.open_water.places), start, rules)
     }
   }
 }
@@ -122,19 +134,19 @@ pub fn Chase.latest_nets(self, count: Size) -> List<Word> {
 }
 
 // Returns the nets that will still be standing after another cast.
-pub fn Chase.lasting_nets(self) -> List<Word> { @latest_nets(river.lasting_count) }
+pub fn Chase.lasting_nets(self) -> List<Word> { @latest_nets(@rules.lasting_count()) }
 
 // Returns the words that he could swim to from `place`, unless the next net lands on them. The
-// oldest of five nets is lifted before he next moves, so it doesn't close anything here.
+// oldest of a full set of nets is lifted before he next moves, so it doesn't close anything here.
 pub fn Chase.ways_out(self, place: Word) -> List<Word> {
   claim every to: Word {
     result.has(to)
       == (@words.has(to)
         and letters_apart(place, to) == 1
-        and every turn, clue in @clues { @clues.size - turn > 4 or clue.net != to })
+        and every turn, clue in @clues { @clues.size - turn >= standing(@rules) or clue.net != to })
   }
 
-  claim result.size == river.way_count(@words, place, last_nets(@clues, 4))
+  claim result.size == river.way_count(@words, place, last_nets(@clues, standing(@rules) - 1))
 
   river.ways_out(@words, place, @lasting_nets())
 }
@@ -144,13 +156,14 @@ spec fn Chase.is_closed_by(self, net: Word) -> Bool {
   every to in @words {
     letters_apart(@route[@route.size - 1], to) != 1
       or to == net
-      or any turn, clue in @clues { @clues.size - turn < 5 and clue.net == to }
+      or any turn, clue in @clues { @clues.size - turn < standing(@rules) and clue.net == to }
   }
 }
 
 // Whether this is the chase that `earlier` was, perhaps some turns later.
 pub spec fn Chase.continues(self, earlier: Chase) -> Bool {
-  @words == earlier.words
+  @rules == earlier.rules
+    and @words == earlier.words
     and @starts == earlier.starts
     and earlier.route.is_prefix_of(@route)
     and earlier.clues.is_prefix_of(@clues)
@@ -170,11 +183,24 @@ spec fn Chase.has_bolted(self) -> Bool {
   if @route.size < 2 { return false }
 
   (from, to) = (@route[@route.size - 2], @route[@route.size - 1])
-  nets = last_nets(@clues, 5)
+  nets = last_nets(@clues, standing(@rules))
   every other in @words {
     letters_apart(from, other) != 1
       or nets.has(other)
       or @ways_out(to).size <= @ways_out(other).size
+  }
+}
+
+// Whether his latest move took him as many letters from `net` as he could get.
+spec fn Chase.has_avoided(self, net: Word) -> Bool {
+  if @route.size < 2 { return false }
+
+  (from, to) = (@route[@route.size - 2], @route[@route.size - 1])
+  nets = last_nets(@clues, standing(@rules))
+  every other in @words {
+    letters_apart(from, other) != 1
+      or nets.has(other)
+      or letters_apart(net, to) >= letters_apart(net, other)
   }
 }
 
@@ -195,8 +221,15 @@ pub fn Chase.cast(edit self, net: Word, edit rng: Rng) {
   }
 
   // When he's said to bolt, he has gone to an open word with the fewest ways out.
-  claim if succeeds and @outcome is :under_way and @clues[@clues.size - 1].distance <= 1 {
+  claim if succeeds
+      and @outcome is :under_way
+      and frightens(@rules, @clues[@clues.size - 1].distance) {
     @has_bolted()
+  }
+
+  // Otherwise, in the Reeds, he has gone to an open word that's farthest from this net.
+  claim if succeeds and @outcome is :under_way and @rules is :reeds {
+    @clues[@clues.size - 1].distance <= 1 or @has_avoided(net)
   }
 
   if not @words.has(net) { fail NotInRiver { word: net } }
@@ -205,15 +238,25 @@ pub fn Chase.cast(edit self, net: Word, edit rng: Rng) {
   distance = net.distance(here)
   nets = @lasting_nets() + [net]
   places = hiding.at_distance(@hiding_places, net, distance)
-  if loki.next_word(@words, here, nets, distance, edit rng) is some(next) {
+  if loki.next_word(@rules, @words, here, nets, distance, edit rng) is some(next) {
     changed = here.changed_position(next) else panic("Loki moves by one letter")
-    @hiding_places = hiding.after_move(@words, places, nets, distance, changed)
+    @hiding_places = hiding.after_move(@rules, @words, places, nets, distance, changed)
     @clues.push(Clue { net, distance, changed })
     @route.push(next)
 
     // The nets that he counted are the ones that the panel now counts.
-    prove nets == last_nets(@clues, 5) and nets.last_items(4) == last_nets(@clues, 4)
-    proof keeps_fitting_clues(@words, @starts, old @clues, @clues, nets, places, @hiding_places)
+    prove nets == last_nets(@clues, standing(@rules))
+      and nets.last_items(standing(@rules) - 1) == last_nets(@clues, standing(@rules) - 1)
+    proof keeps_fitting_clues(
+      @rules,
+      @words,
+      @starts,
+      old @clues,
+      @clues,
+      nets,
+      places,
+      @hiding_places,
+    )
   } else {
     // His word is no secret any more.
     @hiding_places = [here]
@@ -240,6 +283,7 @@ pub fn Chase.revealed_route(self) -> List<Word>? {
 // Two chases that are under way and gave the same clues differ in nothing but their private routes.
 pub proof fn clues_are_all_that_shows(a: Chase, b: Chase) {
   require a.outcome is :under_way and b.outcome is :under_way
+  require a.rules == b.rules
   require identical(a.words, b.words) and identical(a.starts, b.starts) and a.clues == b.clues
 
   claim identical(Chase { ..a, route: b.route }, b)

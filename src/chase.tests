@@ -28,6 +28,13 @@ test "a net stands for five turns, and not for a sixth" {
   expect chase.outcome is :under_way and chase.route.last() == spell("word")
 }
 
+test "in the Rapids, a net stands for four turns, and not for a fifth" {
+  expect played("cold cord word lynx", "lynx lynx word lynx lynx cold", :rapids).outcome is :caught
+
+  chase = played("cold cord word lynx", "lynx word lynx lynx lynx cold", :rapids)
+  expect chase.outcome is :under_way and chase.route.last() == spell("word")
+}
+
 test "a word that isn't in the river costs nothing" {
   var chase = played("cold cord word", "word"), rng = random.new(1)
   expect chase.cast(spell("zzzz"), edit rng) fails NotInRiver { .. }
@@ -65,29 +72,52 @@ fn pond_ways(from: Word, nets: [Word]) -> List<Word> {
 test "the hiding places are just the ends of the routes that fit" (seed: u8, casts: List<u8>) {
   words = spell_all(pond)
   starts = each(words, spell_all("core cold ward"))
+  (rules, net_count, fright) = each(
+    (Rules.usual, 5, 1),
+    (Rules.pool, 5, 2),
+    (Rules.reeds, 5, 1),
+    (Rules.rapids, 4, 1),
+    (Rules.falls, 5, 0),
+  )
   var rng = random.new(seed), possible = Set.of(starts), nets = List<Word>()
-  var chase = Chase.new(Frozen.of(words), Frozen.of(starts), starts[seed % starts.size])
+  var chase = Chase.new(Frozen.of(words), Frozen.of(starts), starts[seed % starts.size], rules)
   for choice in casts {
     net = words[choice % words.size]
     chase.cast(net, edit rng)
     nets.push(net)
-    if nets.size > 5 { nets.remove(0) }
+    if nets.size > net_count { nets.remove(0) }
 
     clue = chase.clues[chase.clues.size - 1]
     changed = clue.changed else return
+    lasting = nets.last_items(net_count - 1)
     var reached = Set<Word>()
     for from in possible {
       if differences(from, net).size != clue.distance { continue }
       ways = pond_ways(from, nets)
-      fewest = ways.map(way => pond_ways(way, nets.last_items(4)).size).min()
+      fewest = ways.map(way => pond_ways(way, lasting).size).min()
+      farthest = ways.map(way => differences(way, net).size).max()
       for to in ways {
-        if clue.distance <= 1 and pond_ways(to, nets.last_items(4)).size != fewest { continue }
+        if clue.distance <= fright {
+          if pond_ways(to, lasting).size != fewest { continue }
+        } else if rules is :reeds and differences(to, net).size != farthest {
+          continue
+        }
+
         if differences(from, to) == [changed] { reached.add(to) }
       }
     }
 
     possible = reached
     expect chase.hiding_places == words.filter(place => possible.has(place))
+  }
+}
+
+test "one clue leaves different hiding places in each reach" {
+  (net, distance, counts) = each(("fish", 2, [12, 94, 109, 109]), ("mops", 1, [5, 5, 5, 52]))
+  near = hiding.at_distance(river.open_water.places, spell(net), distance)
+  for at, rules in [Rules.pool, Rules.reeds, Rules.rapids, Rules.falls] {
+    places = hiding.after_move(rules, river.built_in, near, spell_all(net), distance, 0)
+    expect places.size == counts[at]
   }
 }
 
@@ -146,18 +176,18 @@ pub fn rerouted(chase: Chase, end: Word, edit rng: Rng) -> Chase {
   var places: List<List<Word>> = [copy chase.starts[..]]
   for turn, clue in chase.clues {
     changed = clue.changed else panic("the chase is over")
-    nets = chase.clues[..turn + 1].last_items(5).map(cast => cast.net)
+    nets = chase.clues[..turn + 1].last_items(chase.rules.net_count).map(cast => cast.net)
     near = hiding.at_distance(places[turn], clue.net, clue.distance)
-    places.push(hiding.after_move(chase.words, near, nets, clue.distance, changed))
+    places.push(hiding.after_move(chase.rules, chase.words, near, nets, clue.distance, changed))
   }
 
   var route: List<Word> = [end]
   for turn, clue in reverse chase.clues {
-    nets = chase.clues[..turn + 1].last_items(5).map(cast => cast.net)
+    nets = chase.clues[..turn + 1].last_items(chase.rules.net_count).map(cast => cast.net)
     sources = places[turn].filter(
       from => from.distance(clue.net) == clue.distance
         and from.changed_position(route[0]) == clue.changed
-        and loki.moves(chase.words, from, nets, clue.distance).has(route[0])
+        and loki.moves(chase.rules, chase.words, from, nets, clue.distance).has(route[0])
     )
     route.insert(0, rng.choice(sources) else panic("no route with these clues ends there"))
   }

@@ -2,6 +2,7 @@ import random { Rng }
 import extra/tui { Run }
 import ./chase { Chase }
 import ./river
+import ./rules { Rules }
 import ./word { Word }
 
 pub fn spell(text: Str) -> Word { Word.parse(text) else panic("that isn't four letters") }
@@ -10,9 +11,9 @@ pub fn spell_all(text: Str) -> List<Word> { text.words().map(entry => spell(entr
 
 // Starts Loki at the first of these words, and casts each of the nets. For all that the player
 // knows, he started at any of them.
-pub fn played(words: Str, nets: Str) -> Chase {
+pub fn played(words: Str, nets: Str, rules: Rules = :usual) -> Chase {
   list = spell_all(words)
-  var chase = Chase.new(Frozen.of(list), Frozen.of(list), list[0]), rng = random.new(1)
+  var chase = Chase.new(Frozen.of(list), Frozen.of(list), list[0], rules), rng = random.new(1)
   for net in spell_all(nets) { chase.cast(net, edit rng) }
   chase
 }

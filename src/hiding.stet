@@ -1,5 +1,6 @@
 // Works out where Loki could be. Nothing here is told where he really is.
 import ./loki
+import ./rules { Rules }
 import ./word { Position, Word, letters_apart }
 
 // Returns those of `places` that are this far from the net.
@@ -14,6 +15,7 @@ pub fn at_distance(places: [Word], net: Word, distance: Int) -> List<Word> {
 // Returns the words that he could reach from one of `places` by a change at this position, after a
 // net at this distance.
 pub fn after_move(
+  rules: Rules,
   words: [Word],
   places: [Word],
   nets: [Word],
@@ -22,7 +24,7 @@ pub fn after_move(
 ) -> List<Word> {
   claim every to: Word {
     result.has(to) == any from in places {
-      loki.may_swim(words, from, to, nets, distance)
+      loki.may_swim(rules, words, from, to, nets, distance)
         and from.letters[changed] != to.letters[changed]
     }
   }
@@ -32,7 +34,7 @@ pub fn after_move(
 
   var reached = Set<Word>()
   for from in places {
-    moves = loki.moves(words, from, nets, distance)
+    moves = loki.moves(rules, words, from, nets, distance)
     reached.extend(moves.filter(to => from.letters[changed] != to.letters[changed]))
   }
 

@@ -1,4 +1,5 @@
 // The words that Loki can swim between, and the ways from one to another.
+import ./rules { Rules }
 import ./word { Word, letters_apart }
 
 const word_file: [u8] = embed "words.txt"
@@ -13,7 +14,8 @@ pub type OpenWater { pub readonly places: List<Word> }
   claim every place in built_in { @places.has(place) == (way_count(built_in, place, []) > 5) }
 
 fn find_open_water() -> OpenWater {
-  OpenWater { places: built_in.filter(place => ways_out(built_in, place, []).size > net_count) }
+  most_nets = Rules.usual.net_count
+  OpenWater { places: built_in.filter(place => ways_out(built_in, place, []).size > most_nets) }
 }
 
 // The built-in list is parsed during the build, so a misspelled entry stops that.
@@ -36,10 +38,3 @@ pub fn ways_out(words: [Word], from: Word, nets: [Word]) -> List<Word> {
 
   words.filter(to => from.distance(to) == 1 and not nets.has(to))
 }
-
-// How many of the latest nets stay in the water.
-pub const net_count = 5
-
-// How many of those count against a word's ways out. The oldest of five is lifted before Loki next
-// moves.
-pub const lasting_count = net_count - 1

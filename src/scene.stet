@@ -3,11 +3,11 @@ import extra/term_ui as ui
 import extra/tui { Frame, Style }
 import ./chase { Chase }
 import ./look { capitals }
+import ./rules { Rules }
 import ./word { Word }
-import ./river
 
 pub const height = 5
-pub const min_width = nets_left + river.net_count * min_net_spacing
+pub const min_width = nets_left + Rules.usual.net_count * min_net_spacing
 
 const salmon_left = 2
 const nets_left = 23
@@ -65,9 +65,10 @@ fn draw_salmon(edit frame: Frame, current: Chase) {
 
 // The newest net is nearest to the salmon.
 fn draw_nets(edit frame: Frame, current: Chase) {
-  spacing = min((frame.columns - nets_left) / river.net_count, max_net_spacing)
-  for age, net in current.latest_nets(river.net_count).reversed() {
-    will_lift = age == river.net_count - 1 and current.outcome is :under_way
+  net_count = current.rules.net_count
+  spacing = min((frame.columns - nets_left) / net_count, max_net_spacing)
+  for age, net in current.latest_nets(net_count).reversed() {
+    will_lift = age == net_count - 1 and current.outcome is :under_way
     draw_net(edit frame, nets_left + age * spacing, net, will_lift)
   }
 }

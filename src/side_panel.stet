@@ -5,8 +5,8 @@ import extra/tui { Event, Run }
 import ./app { App }
 import ./chase { Chase }
 import ./look { capitals, run }
+import ./rules { Rules }
 import ./word { Word }
-import ./river
 
 // The name of the part that scrolls, whatever it shows.
 const list_name = "side"
@@ -17,10 +17,10 @@ const page_rows = 4
 // With more hiding places than this, they're packed into rows without their ways out.
 const max_detailed_places = 30
 
-const rules = """
+const how_to_play = """
   Loki is a salmon, hiding at a four-letter word. Type a word to cast a net there. You hear how many letters away he is. Then he must change one letter, and you see which.
 
-  Your last {river.net_count} nets stay in the water and block him. He leaps clear of one that lands on him, so only a dead end will hold him.
+  Your last {Rules.usual.net_count} nets stay in the water and block him. He leaps clear of one that lands on him, so only a dead end will hold him.
 
   A net within one letter scares him into the word with the fewest ways out. Drive him!
   """
@@ -33,7 +33,7 @@ pub fn show(state: App) {
     title = current.hiding_places.size.with_noun("hiding place", "hiding places")
     scrolling_panel("places {current.clues.size}", title, () => show_hiding_places(current))
   } else {
-    scrolling_panel("rules", "How to play", () => ui.text(rules))
+    scrolling_panel("rules", "How to play", () => ui.text(how_to_play))
   }
 }
 

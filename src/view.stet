@@ -4,9 +4,9 @@ import extra/tui { Event, Key, Run }
 import ./app { App, Menu }
 import ./cast_log
 import ./chase { Chase, Clue }
-import ./loki
 import ./look { capitals, run }
 import ./river
+import ./rules { Rules }
 import ./scene
 import ./side_panel
 import ./word { Word }
@@ -214,7 +214,7 @@ fn news(state: App) -> List<Run> {
 
   clue = state.chase.clues.last()
     else return [run("Something silver turns in the water. Cast anywhere to begin.")]
-  describe(clue)
+  describe(state.chase.rules, clue)
 }
 
 fn ending(current: Chase, last_place: Word) -> List<Run> {
@@ -231,12 +231,12 @@ fn ending(current: Chase, last_place: Word) -> List<Run> {
   ]
 }
 
-fn describe(clue: Clue) -> List<Run> {
+fn describe(rules: Rules, clue: Clue) -> List<Run> {
   net = run(capitals(clue.net), look.net)
   changed = clue.changed else panic("he moves in every turn until he's caught")
   landing = if clue.distance == 0 {
     " lands right on him! He leaps clear and bolts"
-  } else if loki.is_frightened(clue.distance) {
+  } else if rules.is_frightened(clue.distance) {
     " lands {clue.distance.with_noun("letter", "letters")} away. He bolts in fright"
   } else {
     " lands {clue.distance} letters away. He slips on"

@@ -40,7 +40,7 @@ test "the sentence about a cast is right for every distance and position" {
     (4, "4 letters away. He slips on"),
   )
   (changed, ordinal) = each((0, "1st"), (1, "2nd"), (2, "3rd"), (3, "4th"))
-  expect plain_text(describe(Clue { net: spell("fish"), distance, changed }))
+  expect plain_text(describe(:usual, Clue { net: spell("fish"), distance, changed }))
     == "FISH lands {landing}, changing his {ordinal} letter."
 }
 
