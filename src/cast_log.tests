@@ -1,4 +1,5 @@
 import ./helpers { plain_text, played }
+import ./rules { Rules }
 
 fn rows(current: Chase) -> List<Text> {
   List.filled_by(current.clues.size, turn => plain_text(row(current, turn)))
@@ -25,4 +26,11 @@ test "once he's caught, each row says where he went" {
     "  3 #CORD  1 away  to WORE",
     "  4 #WORD  1 away  caught!",
   ]
+}
+
+test "a distance stands out if it frightens him in that reach" {
+  (rules, fright) = each((Rules.usual, 1), (Rules.pool, 2), (Rules.falls, 0))
+  (net, distance) = each(("cold", 0), ("gold", 1), ("golf", 2), ("gulf", 3))
+  runs = row(played("cold cord {net}", net, rules), 0)
+  expect runs.has(run("{distance} away  ", look.strong)) == (distance <= fright)
 }

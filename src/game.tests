@@ -2,9 +2,11 @@
 import random
 import extra/term_ui as ui
 import extra/tui { Frame }
-import ./app { App }
+import ./app { App, resumed }
+import ./chase { Chase }
 import ./helpers { sensible_net }
 import ./look { capitals }
+import ./rules { Rules }
 import ./view
 
 pub const escape = "\x1b"
@@ -17,6 +19,12 @@ pub data Game { state: App, session: ui.Session }
 
 pub fn Game.new(size: (Int, Int) = (80, 24), seed: Int = 5) -> Game {
   Game { state: App.new(seed), session: ui.Session.new(size) }
+}
+
+// Begins the seed's chase under these rules.
+pub fn Game.with_rules(rules: Rules, size: (Int, Int) = (80, 24), seed: Int = 5) -> Game {
+  var rng = random.new(seed)
+  Game { state: resumed(Chase.begin(edit rng, rules), seed), session: ui.Session.new(size) }
 }
 
 // Types the keys, and returns the screen with its styles and cursor.

@@ -17,14 +17,6 @@ const page_rows = 4
 // With more hiding places than this, they're packed into rows without their ways out.
 const max_detailed_places = 30
 
-const how_to_play = """
-  Loki is a salmon, hiding at a four-letter word. Type a word to cast a net there. You hear how many letters away he is. Then he must change one letter, and you see which.
-
-  Your last {Rules.usual.net_count} nets stay in the water and block him. He leaps clear of one that lands on him, so only a dead end will hold him.
-
-  A net within one letter scares him into the word with the fewest ways out. Drive him!
-  """
-
 pub fn show(state: App) {
   current = state.chase
   if current.revealed_route() is some(route) {
@@ -33,8 +25,26 @@ pub fn show(state: App) {
     title = current.hiding_places.size.with_noun("hiding place", "hiding places")
     scrolling_panel("places {current.clues.size}", title, () => show_hiding_places(current))
   } else {
-    scrolling_panel("rules", "How to play", () => ui.text(how_to_play))
+    scrolling_panel("rules", "How to play", () => ui.text(how_to_play(current.rules)))
   }
+}
+
+fn how_to_play(rules: Rules) -> Text {
+  scare = match rules {
+    :falls => "Only a net right on him"
+    :usual | :reeds | :rapids => "A net within one letter"
+    :pool => "A net within two letters"
+  }
+
+  otherwise = if rules.avoids_nets { " Otherwise he gets as far from it as he can." } else { "" }
+
+  """
+    Loki is a salmon, hiding at a four-letter word. Type a word to cast a net there. You hear how many letters away he is. Then he must change one letter, and you see which.
+
+    Your last {rules.net_count} nets stay in the water and block him. He leaps clear of one that lands on him, so only a dead end will hold him.
+
+    {scare} scares him into the word with the fewest ways out.{otherwise} Drive him!
+    """
 }
 
 // The panel goes back to its top whenever `content_name` changes.

@@ -4,6 +4,7 @@ import random
 import extra/tui { Frame }
 import ./game { Game, escape }
 import ./helpers { plain_text, sensible_net }
+import ./rules { Rules }
 
 const word_file: [u8] = embed "words.txt"
 const all_words: List<Text> = word_file.words().map(entry => entry.utf8_lossy().upper_ascii())
@@ -11,11 +12,17 @@ const all_words: List<Text> = word_file.words().map(entry => entry.utf8_lossy().
 const ordinals = ["1st", "2nd", "3rd", "4th"]
 
 // `frames[turn]` was on the screen after that many casts, while Loki was at `route[turn]`.
-data Played { nets: List<Text>, route: List<Text>, frames: List<Frame> }
+data Played { rules: Rules, nets: List<Text>, route: List<Text>, frames: List<Frame> }
 
 // Wins a chase with the hiding places on show, in a window that's large enough for everything.
-fn play(seed: Int) -> Played {
-  var game = Game.new((200, 120), seed), rng = random.new(1), nets = List<Text>()
+fn play(seed: Int, rules: Rules) -> Played {
+  var game = if rules is :usual {
+    Game.new((200, 120), seed)
+  } else {
+    Game.with_rules(rules, (200, 120), seed)
+  }
+
+  var rng = random.new(1), nets = List<Text>()
   var frames: List<Frame> = [game.frame_after("\t")]
   while game.state.chase.outcome is :under_way {
     net = sensible_net(game.state.chase, edit rng).text().upper_ascii()
@@ -23,7 +30,27 @@ fn play(seed: Int) -> Played {
     frames.push(game.frame_after("{net}\r"))
   }
 
-  Played { nets, route: game.route(), frames }
+  Played { rules, nets, route: game.route(), frames }
+}
+
+// The seeds and rules of four single chases, and of one in each reach.
+const chases: List<(Int, Rules)> = [
+  (0, :usual),
+  (1, :usual),
+  (2, :usual),
+  (3, :usual),
+  (4, :pool),
+  (5, :reeds),
+  (6, :rapids),
+  (7, :falls),
+]
+
+fn nets_standing(rules: Rules) -> Size {
+  if rules is :rapids { 4 } else { 5 }
+}
+
+fn scares(rules: Rules, distance: Int) -> Bool {
+  distance <= if rules is :pool { 2 } else if rules is :falls { 0 } else { 1 }
 }
 
 fn apart(a: Str, b: Str) -> Int { [0, 1, 2, 3].count(at => a[at] != b[at]) }
@@ -59,7 +86,7 @@ fn listed_places(frame: Frame) -> (List<Text>, Bool) {
 
 fn check_log(played: Played, casts: Int) {
   rows = List.filled_by(casts, turn => {
-    mark = if turn >= casts - 5 { "#" } else { "" }
+    mark = if turn >= casts - nets_standing(played.rules) { "#" } else { "" }
     move = ["◆··· 1st", "·◆·· 2nd", "··◆· 3rd", "···◆ 4th"][played.changed(turn)]
     "{turn + 1} {mark}{played.nets[turn]} {played.distance(turn)} away {move}"
   })
@@ -73,6 +100,7 @@ fn check_sentence(played: Played, turn: Int) {
   distance = played.distance(turn)
   landing = if distance == 0 { "right on him" } else { "{distance} letter" }
   expect sentence.trim().starts_with("{played.nets[turn]} lands {landing}")
+  expect sentence.contains("bolts") == scares(played.rules, distance)
   expect sentence.trim().ends_with("changing his {ordinals[played.changed(turn)]} letter.")
 }
 
@@ -91,8 +119,8 @@ fn check_hiding_places(played: Played, casts: Int) -> Bool {
   expect played.frames[casts].text().contains(" {places.size.with_commas()} hiding place")
   if not has_ways { return false }
 
-  // Four nets will still be standing beside the next one.
-  lasting = played.nets[..casts].last_items(4)
+  // These nets will still be standing beside the next one.
+  lasting = played.nets[..casts].last_items(nets_standing(played.rules) - 1)
   for at, place in places {
     ways = open_neighbors(place, lasting)
     advice = match ways {
@@ -109,7 +137,8 @@ fn check_hiding_places(played: Played, casts: Int) -> Bool {
 
 test "every screen of a chase agrees with the route that's revealed" {
   set_time_limit(120s)
-  played = play(each(0..4))
+  (seed, rules) = each(chases)
+  played = play(seed, rules)
   var short_lists = 0
   for casts in 0..played.route.size {
     check_log(played, casts)
@@ -129,18 +158,24 @@ test "every screen of a chase agrees with the route that's revealed" {
 }
 
 // Returns where the rules let him go from `place`, once the last of `casts` has landed.
-fn allowed_moves(place: Str, casts: [Text]) -> List<Text> {
-  ways = open_neighbors(place, casts.last_items(5))
-  if apart(place, casts[casts.size - 1]) > 1 { return ways }
+fn allowed_moves(rules: Rules, place: Str, casts: [Text]) -> List<Text> {
+  newest = casts[casts.size - 1]
+  ways = open_neighbors(place, casts.last_items(nets_standing(rules)))
+  if scares(rules, apart(place, newest)) {
+    lasting = casts.last_items(nets_standing(rules) - 1)
+    widths = ways.map(way => open_neighbors(way, lasting).size)
+    return ways.filter(way => open_neighbors(way, lasting).size == widths.min())
+  }
 
-  widths = ways.map(way => open_neighbors(way, casts.last_items(4)).size)
-  ways.filter(way => open_neighbors(way, casts.last_items(4)).size == widths.min())
+  if rules is not :reeds { return ways }
+  ways.filter(way => ways.all(other => apart(other, newest) <= apart(way, newest)))
 }
 
 // The model follows every route that the rules and the clues allow.
 test "every screen lists just the words where he could be" {
   set_time_limit(120s)
-  played = play(each(0..4))
+  (seed, rules) = each(chases)
+  played = play(seed, rules)
   var possible = Set.of(all_words.filter(start => open_neighbors(start, []).size > 5))
   for turn in 0..played.route.size {
     expect listed_places(played.frames[turn]).0.sorted() == possible.keys().sorted()
@@ -150,7 +185,9 @@ test "every screen lists just the words where he could be" {
     at = played.changed(turn)
     for from in possible {
       if apart(from, played.nets[turn]) != played.distance(turn) { continue }
-      reached.extend(allowed_moves(from, played.nets[..=turn]).filter(to => to[at] != from[at]))
+      reached.extend(
+        allowed_moves(rules, from, played.nets[..=turn]).filter(to => to[at] != from[at])
+      )
     }
 
     possible = reached

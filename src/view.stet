@@ -212,9 +212,17 @@ fn news(state: App) -> List<Run> {
     return ending(state.chase, route[route.size - 1])
   }
 
-  clue = state.chase.clues.last()
-    else return [run("Something silver turns in the water. Cast anywhere to begin.")]
-  describe(state.chase.rules, clue)
+  rules = state.chase.rules
+  clue = state.chase.clues.last() else return [run("{opening(rules)} Cast anywhere to begin.")]
+  describe(rules, clue)
+}
+
+table opening(rules: Rules) -> Str {
+  :usual  => "Something silver turns in the water."
+  :pool   => "Here a net within two letters frightens him."
+  :reeds  => "Here he gets as far from your net as he can."
+  :rapids => "Here only your last four nets stand."
+  :falls  => "Here only a net right on him frightens him."
 }
 
 fn ending(current: Chase, last_place: Word) -> List<Run> {
@@ -234,12 +242,15 @@ fn ending(current: Chase, last_place: Word) -> List<Run> {
 fn describe(rules: Rules, clue: Clue) -> List<Run> {
   net = run(capitals(clue.net), look.net)
   changed = clue.changed else panic("he moves in every turn until he's caught")
+  letters = clue.distance.with_noun("letter", "letters")
   landing = if clue.distance == 0 {
     " lands right on him! He leaps clear and bolts"
   } else if rules.is_frightened(clue.distance) {
-    " lands {clue.distance.with_noun("letter", "letters")} away. He bolts in fright"
+    " lands {letters} away. He bolts in fright"
+  } else if rules.avoids_nets {
+    " lands {letters} away. He slips on to avoid it"
   } else {
-    " lands {clue.distance} letters away. He slips on"
+    " lands {letters} away. He slips on"
   }
 
   [net, run("{landing}, changing his "), run(look.ordinal(changed), look.salmon), run(" letter.")]

@@ -44,6 +44,45 @@ test "the sentence about a cast is right for every distance and position" {
     == "FISH lands {landing}, changing his {ordinal} letter."
 }
 
+test "the sentence about a cast follows the reach's rules" {
+  (rules, distance, landing) = each(
+    (Rules.pool, 2, "2 letters away. He bolts in fright"),
+    (Rules.pool, 3, "3 letters away. He slips on"),
+    (Rules.reeds, 1, "1 letter away. He bolts in fright"),
+    (Rules.reeds, 2, "2 letters away. He slips on to avoid it"),
+    (Rules.rapids, 1, "1 letter away. He bolts in fright"),
+    (Rules.rapids, 2, "2 letters away. He slips on"),
+    (Rules.falls, 0, "right on him! He leaps clear and bolts"),
+    (Rules.falls, 1, "1 letter away. He slips on"),
+  )
+  expect plain_text(describe(rules, Clue { net: spell("fish"), distance, changed: 0 }))
+    == "FISH lands {landing}, changing his 1st letter."
+}
+
+test "each reach's first screen has all of its rules" {
+  (rules, nets, scare) = each(
+    (Rules.pool, 5, "A net within two letters"),
+    (Rules.reeds, 5, "A net within one letter"),
+    (Rules.rapids, 4, "A net within one letter"),
+    (Rules.falls, 5, "Only a net right on him"),
+  )
+  var game = Game.with_rules(rules)
+  screen = game.press("")
+  expect screen.contains("Your last {nets} nets stay") and screen.contains("{scare} scares him")
+  expect screen.contains("as far from it as he can") == (rules is :reeds)
+    and screen.contains("Drive him!")
+}
+
+test "in the Rapids, the picture has four nets, and the oldest is lifting" {
+  var game = Game.with_rules(:rapids)
+  expect not game.press("fish\rpike\rcarp\r").contains("lifting")
+
+  lines = game.press("sole\rtuna\r").lines().map(line => "{line}")
+  nets = lines[3].words().filter(entry => entry.bytes.all(letter => letter is 'A'..='Z'))
+  expect nets.join(" ") == "TUNA SOLE CARP PIKE"
+  expect lines[5].cut_text("lifting").0.char_count() == lines[3].cut_text("PIKE").0.char_count() - 2
+}
+
 test "a mistyped word isn't a turn, and doesn't change what Loki does next" {
   expect screen_after("fis\r").contains("A net needs four letters.")
   expect screen_after("fsih\r").contains("FSIH isn't in this river.")
