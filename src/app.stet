@@ -1,7 +1,7 @@
 // The state of the interface, and what the player can do to it. There are no ports here.
-import random { Rng }
 import ./chase { Chase }
 import ./river
+import ./single { Single }
 import ./word { Word }
 
 // How many letters the prompt keeps.
@@ -14,47 +14,37 @@ pub type Refusal = wrong_length | unknown(Word)
 pub type Menu = closed | open | asking_to_give_up | asking_to_quit
 
 pub type App {
-  pub readonly chase: Chase,
+  pub readonly mode: Single,
   pub readonly typed: Text = "",
   pub readonly refusal: Refusal? = none,
   pub shows_hiding_places: Bool = false,
   pub menu: Menu = :closed,
-  // The fewest casts that have caught him since the program started.
-  pub readonly best: Size? = none,
-  rng: Rng,
 }
-  // Every chase that's played is in the built-in list.
-  claim @chase.words[..] == river.built_in
-
   // The prompt holds up to twelve letters.
   claim @typed.size <= 12 and every letter in @typed.bytes { 'a' <= letter <= 'z' }
 
   // A chase that's under way is never replaced or rewritten.
   claim every method {
-    if (old @chase).outcome is :under_way { @chase.continues(old @chase) }
+    if (old @mode).chase.outcome is :under_way { @mode.chase.continues((old @mode).chase) }
   }
 
+// Returns the chase that's under way, or the one that has just ended.
+pub fn App.chase(self) -> read Chase { @mode.chase }
+
 // Whether nothing has happened in the game since `earlier`, and Loki's luck is as it was.
-pub spec fn App.has_same_game(self, earlier: App) -> Bool {
-  identical(@chase, earlier.chase) and identical(@rng, earlier.rng) and @best == earlier.best
-}
+pub spec fn App.has_same_game(self, earlier: App) -> Bool { identical(@mode, earlier.mode) }
 
 // Whether this is `earlier` after Enter. If what was typed is in the list, that very word has been
 // cast. Anything else has been refused, at no cost.
 pub spec fn App.has_entered_word(self, earlier: App) -> Bool {
   if river.built_in.first_where(net => net.is_spelled(earlier.typed)) is some(net) {
-    @refusal is none and @typed.is_empty() and @chase.is_one_cast_after(earlier.chase, net)
+    @refusal is none and @typed.is_empty() and @chase().is_one_cast_after(earlier.chase(), net)
   } else {
     @refusal is not none and @has_same_game(earlier)
   }
 }
 
-pub fn App.new(seed: Int) -> App {
-  claim result.chase.began_in_open_water()
-
-  var rng = random.new(seed)
-  App { chase: Chase.begin(edit rng), rng }
-}
+pub fn App.new(seed: Int) -> App { App { mode: Single.new(seed) } }
 
 // Anything but a letter from A to Z is ignored, as is a thirteenth letter.
 pub fn App.type_letter(edit self, key: Char) {
@@ -81,7 +71,7 @@ pub fn App.erase_letter(edit self) {
 }
 
 pub fn App.cast_typed_word(edit self) {
-  require @chase.outcome is :under_way
+  require @chase().outcome is :under_way
 
   claim never panics
   claim @has_entered_word(old self)
@@ -93,13 +83,6 @@ pub fn App.cast_typed_word(edit self) {
   // A word that's too short is left to be finished.
   claim if (old @typed).size < 4 { @typed == old @typed } else { @typed.is_empty() }
 
-  // Only a win can improve the best score.
-  claim if @chase.outcome is :caught {
-    @best is some(best) and best == min(@chase.clues.size, (old @best) else @chase.clues.size)
-  } else {
-    @best == old @best
-  }
-
   net = Word.parse(@typed) else {
     if @typed.size > word.length { @typed.clear() }
     @refusal = :wrong_length
@@ -108,28 +91,24 @@ pub fn App.cast_typed_word(edit self) {
 
   @typed.clear()
   @refusal = none
-  @chase.cast(net, edit @rng) catch _ { @refusal = :unknown(net) }
-  if @chase.outcome is :caught {
-    casts = @chase.clues.size
-    @best = min(casts, @best else casts)
-  }
+  if @chase().words.has(net) { @mode.play(:cast(net)) } else { @refusal = :unknown(net) }
 }
 
 pub fn App.give_up(edit self) {
-  require @chase.outcome is :under_way
+  require @chase().outcome is :under_way
 
-  claim @chase.outcome is :given_up and @chase.clues == (old @chase).clues and @best == old @best
+  claim @chase().outcome is :given_up and @chase().clues == (old self).chase().clues
 
-  @chase.give_up()
+  @mode.play(:give_up)
   @typed.clear()
   @refusal = none
 }
 
 pub fn App.begin_again(edit self) {
-  require @chase.outcome is not :under_way
+  require @chase().outcome is not :under_way
 
-  claim @chase.outcome is :under_way and @chase.clues.is_empty() and @best == old @best
-  claim @chase.began_in_open_water()
+  claim @chase().outcome is :under_way and @chase().clues.is_empty()
+  claim @chase().began_in_open_water()
 
-  @chase = Chase.begin(edit @rng)
+  @mode.play(:go_on)
 }

@@ -1,3 +1,5 @@
+import ./single { in_chase }
+
 // A word has about eight neighbors, so a random swimmer goes back about one time in eight.
 test "Loki's wandering is drawn afresh in each turn" {
   set_time_limit(120s)
@@ -10,7 +12,7 @@ test "Loki's wandering is drawn afresh in each turn" {
     }
 
     app.give_up()
-    route = app.chase.revealed_route() else panic("the chase is over")
+    route = app.chase().revealed_route() else panic("the chase is over")
     for turn in 2..route.size {
       if route[turn] == route[turn - 2] { turns_back += 1 }
     }
@@ -21,4 +23,4 @@ test "Loki's wandering is drawn afresh in each turn" {
 }
 
 // Returns an app that's in the middle of this chase.
-pub fn resumed(take chase: Chase, seed: Int) -> App { App { chase, rng: random.new(seed) } }
+pub fn resumed(take chase: Chase, seed: Int) -> App { App { mode: in_chase(chase, seed) } }

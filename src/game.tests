@@ -40,8 +40,8 @@ pub fn Game.press(edit self, keys: Str) -> Text { @frame_after(keys).text() }
 // Casts until Loki is caught, and returns the screen.
 pub fn Game.win(edit self) -> Text {
   var rng = random.new(1)
-  while @state.chase.outcome is :under_way {
-    net = sensible_net(@state.chase, edit rng)
+  while @state.chase().outcome is :under_way {
+    net = sensible_net(@state.chase(), edit rng)
     _ = @press("{net.text()}\r")
   }
 
@@ -49,5 +49,5 @@ pub fn Game.win(edit self) -> Text {
 }
 
 pub fn Game.route(self) -> List<Text> {
-  (@state.chase.revealed_route() else panic("the chase isn't over")).map(place => capitals(place))
+  (@state.chase().revealed_route() else panic("the chase isn't over")).map(place => capitals(place))
 }

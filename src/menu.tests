@@ -8,7 +8,7 @@ const alt_g = "\x1bg"
 test "Alt-Backspace and Alt-G don't end the chase" {
   var game = Game.new(seed: 1)
   dragged = game.press("FISH\r{alt_backspace}DRAG\r")
-  expect game.state.chase.outcome is :under_way
+  expect game.state.chase().outcome is :under_way
   expect dragged.contains("2 #DRAG") and dragged.contains("Cast a net at  _ _ _ _")
   expect game.press("{alt_g}X") == dragged
 }
@@ -17,7 +17,7 @@ test "giving up takes a second G, and then one Q quits" {
   var game = Game.new(seed: 1)
   chasing = game.press("FISH\rPIKE\r")
   asked = game.press("{escape}G")
-  expect game.state.chase.outcome is :under_way
+  expect game.state.chase().outcome is :under_way
   expect asked.contains("Give up?") and asked.contains("Press G again to give up.")
   expect not ["MAPS", "NAPS", "NAGS", "Loki's route"].any(secret => asked.contains(secret))
   expect game.press("Q") == chasing
@@ -61,7 +61,7 @@ test "whatever is pressed, a chase only ends at the answer to a question" (choic
     next = game.press(key)
     letter = key.upper_ascii()
     is_confirmed = letter == previous and screen.contains("Press {letter} again")
-    expect (game.state.chase.outcome is :given_up) == (is_confirmed and letter == "G")
+    expect (game.state.chase().outcome is :given_up) == (is_confirmed and letter == "G")
     expect game.session.has_quit() == (is_confirmed and letter == "Q")
     if is_confirmed { return }
     (screen, previous) = (next, letter)
@@ -71,7 +71,7 @@ test "whatever is pressed, a chase only ends at the answer to a question" (choic
 test "either case confirms, whichever case asked" {
   var game = Game.new()
   _ = game.press(escape + each("gG", "Gg"))
-  expect game.state.chase.outcome is :given_up
+  expect game.state.chase().outcome is :given_up
   _ = game.press(" {escape}" + each("qQ", "Qq"))
   expect game.session.has_quit()
 }

@@ -35,7 +35,7 @@ fn screens(state: App, size: (Int, Int)) -> List<Screen> {
     game.session.advance(500ms)
   }
 
-  expect game.state.chase.clues == state.chase.clues
+  expect game.state.chase().clues == state.chase().clues
   seen
 }
 
@@ -76,8 +76,8 @@ test "seeds that give the same clues give the same screens" {
   for seed in 0..30 {
     var game = Game.new(seed: seed)
     _ = game.press("lynx\ronyx\r")
-    first = first_games.get_or_insert(game.state.chase.clues, game.state)
-    if route_so_far(first.chase) == route_so_far(game.state.chase) { continue }
+    first = first_games.get_or_insert(game.state.chase().clues, game.state)
+    if route_so_far(first.chase()) == route_so_far(game.state.chase()) { continue }
 
     expect screens(game.state, (80, 24)) == screens(first, (80, 24))
     pairs += 1

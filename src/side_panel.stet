@@ -18,7 +18,7 @@ const page_rows = 4
 const max_detailed_places = 30
 
 pub fn show(state: App) {
-  current = state.chase
+  current = state.chase()
   if current.revealed_route() is some(route) {
     scrolling_panel("route", "Loki's route", () => show_route(route))
   } else if state.shows_hiding_places {

@@ -13,7 +13,7 @@ test "a word with a fifth letter is shown, and then refused" {
   var game = Game.new(seed: 1)
   typed = game.press("BOLLD")
   refused = game.press("\r")
-  expect game.state.chase.clues.is_empty()
+  expect game.state.chase().clues.is_empty()
   expect typed.contains("Cast a net at  B O L L D")
   expect refused.contains(empty_prompt) and refused.contains(wrong_length)
   expect_bold_was_first(game.press("BOLD\r"))
@@ -23,7 +23,7 @@ test "a fifth letter can be erased, and twenty letters cast nothing" {
   var game = Game.new(seed: 1)
   expect_bold_was_first(game.press("BOLDS\x7f\r"))
   screen = game.press("FISHabcdefghijklmnop\r")
-  expect game.state.chase.clues.size == 1
+  expect game.state.chase().clues.size == 1
   expect screen.contains(empty_prompt) and screen.contains(wrong_length)
 }
 

@@ -24,8 +24,8 @@ fn play(seed: Int, rules: Rules) -> Played {
 
   var rng = random.new(1), nets = List<Text>()
   var frames: List<Frame> = [game.frame_after("\t")]
-  while game.state.chase.outcome is :under_way {
-    net = sensible_net(game.state.chase, edit rng).text().upper_ascii()
+  while game.state.chase().outcome is :under_way {
+    net = sensible_net(game.state.chase(), edit rng).text().upper_ascii()
     nets.push(net)
     frames.push(game.frame_after("{net}\r"))
   }

@@ -23,7 +23,9 @@ const side_by_side_width = 64
 pub fn show(edit state: App) {
   // Drawing changes nothing, and no key undoes a chase that's under way.
   claim if handle never called { identical(state, old state) }
-  claim if (old state).chase.outcome is :under_way { state.chase.continues((old state).chase) }
+  claim if (old state).chase().outcome is :under_way {
+    state.chase().continues((old state).chase())
+  }
 
   ui.intercept_keys(event => handle(edit state, event))
   draw(state)
@@ -37,7 +39,7 @@ fn draw(state: App) {
   title_line(state)
   ui.with_size((columns, rows) => {
     if columns >= scene.min_width and rows >= scene.height + min_panel_rows {
-      scene.show(state.chase)
+      scene.show(state.chase())
     }
 
     if columns >= side_by_side_width {
@@ -49,7 +51,7 @@ fn draw(state: App) {
 
   ui.column(padding: (1, 0), () => {
     ui.column(height: :fixed(2), () => ui.styled_text(news(state)))
-    if state.chase.outcome is :under_way { prompt(state.typed) }
+    if state.chase().outcome is :under_way { prompt(state.typed) }
     ui.styled_text(key_help(state), wraps: false)
   })
 
@@ -59,16 +61,16 @@ fn draw(state: App) {
 // Returns whether it took the event.
 fn handle(edit state: App, event: Event) -> Bool {
   spec was = old state
-  spec was_under_way = was.chase.outcome is :under_way
+  spec was_under_way = was.chase().outcome is :under_way
   spec is_g = event is :key(:char('g' | 'G'), :plain)
   spec is_q = event is :key(:char('q' | 'Q'), :plain)
 
   claim if press never called { state.has_same_game(was) }
-  claim if was_under_way { state.chase.continues(was.chase) }
+  claim if was_under_way { state.chase().continues(was.chase()) }
 
   // A chase that's under way is given up, or quit, only by the answer to that question.
   claim if was_under_way {
-    (state.chase.outcome is :given_up) == (was.menu is :asking_to_give_up and is_g)
+    (state.chase().outcome is :given_up) == (was.menu is :asking_to_give_up and is_g)
   }
 
   claim (ui.quit called)
@@ -107,15 +109,15 @@ fn handle(edit state: App, event: Event) -> Bool {
 // Returns whether it took the key. Page Up and Page Down are left for the side panel.
 fn press(edit state: App, key: Key) -> Bool {
   spec was = old state
-  spec was_under_way = was.chase.outcome is :under_way
+  spec was_under_way = was.chase().outcome is :under_way
 
   // Only three keys touch the game: Enter, G when asked, and Space once the chase is over.
   claim if key is :enter and was_under_way and was.menu is :closed {
     state.has_entered_word(was)
   } else if key is :char('g' | 'G') and was_under_way and was.menu is :asking_to_give_up {
-    state.chase.outcome is :given_up and state.chase.continues(was.chase)
+    state.chase().outcome is :given_up and state.chase().continues(was.chase())
   } else if key is :char(' ') and not was_under_way and was.menu is :closed {
-    state.chase.outcome is :under_way and state.chase.clues.is_empty()
+    state.chase().outcome is :under_way and state.chase().clues.is_empty()
   } else {
     state.has_same_game(was)
   }
@@ -125,14 +127,14 @@ fn press(edit state: App, key: Key) -> Bool {
     return true
   }
 
-  is_under_way = state.chase.outcome is :under_way
+  is_under_way = state.chase().outcome is :under_way
   match key {
     :char(letter) if is_under_way => state.type_letter(letter)
     :tab if is_under_way => state.shows_hiding_places = not state.shows_hiding_places
     :backspace if is_under_way => state.erase_letter()
     :enter if is_under_way => {
       state.cast_typed_word()
-      ui.scroll_to(cast_log.list_name, state.chase.clues.size)
+      ui.scroll_to(cast_log.list_name, state.chase().clues.size)
     }
 
     // This isn't Enter or a letter, so that someone who types ahead doesn't miss the route.
@@ -148,7 +150,7 @@ fn press(edit state: App, key: Key) -> Bool {
 
 // Any key that has no job here closes the menu.
 fn press_in_menu(edit state: App, key: Key) {
-  is_under_way = state.chase.outcome is :under_way
+  is_under_way = state.chase().outcome is :under_way
   match (replace(edit state.menu, :closed), key) {
     (:open, :char('g' | 'G')) if is_under_way => state.menu = :asking_to_give_up
     (:open, :char('q' | 'Q')) if is_under_way => state.menu = :asking_to_quit
@@ -162,7 +164,7 @@ fn menu(state: App) {
   match state.menu {
     :closed => {}
     :open => ui.dialog("menu", "On the bank", width: :fixed(menu_width), () => {
-      if state.chase.outcome is :under_way { menu_item("G", "give up, and see his route") }
+      if state.chase().outcome is :under_way { menu_item("G", "give up, and see his route") }
       menu_item("Q", "quit")
       menu_item("Esc", "back to the river")
     })
@@ -186,14 +188,14 @@ fn title_line(state: App) {
   ui.row(padding: (1, 0), () => {
     ui.label("NET THE SALMON WORD", style: look.salmon)
     ui.spacer()
-    if state.best is some(best) { ui.label("best: {casts(best)}", style: look.faint) }
+    if state.mode.best is some(best) { ui.label("best: {casts(best)}", style: look.faint) }
   })
 }
 
 fn casts(count: Size) -> Text { count.with_noun("cast", "casts") }
 
 fn panels(state: App, width_of_log: ui.Length) {
-  cast_log.show(state.chase, width_of_log)
+  cast_log.show(state.chase(), width_of_log)
   side_panel.show(state)
 }
 
@@ -208,12 +210,12 @@ fn news(state: App) -> List<Run> {
     return [run(reason, look.warning), run(" Loki hasn't moved.")]
   }
 
-  if state.chase.revealed_route() is some(route) {
-    return ending(state.chase, route[route.size - 1])
+  if state.chase().revealed_route() is some(route) {
+    return ending(state.chase(), route[route.size - 1])
   }
 
-  rules = state.chase.rules
-  clue = state.chase.clues.last() else return [run("{opening(rules)} Cast anywhere to begin.")]
+  rules = state.chase().rules
+  clue = state.chase().clues.last() else return [run("{opening(rules)} Cast anywhere to begin.")]
   describe(rules, clue)
 }
 
@@ -270,7 +272,7 @@ fn prompt(typed: Str) {
 
 fn key_help(state: App) -> List<Run> {
   var keys = List<(Str, Str)>()
-  if state.chase.outcome is :under_way {
+  if state.chase().outcome is :under_way {
     keys.push(("Enter", "cast"))
     keys.push(("Tab", if state.shows_hiding_places { "rules" } else { "hiding places" }))
   } else {
@@ -285,24 +287,24 @@ fn key_help(state: App) -> List<Run> {
 // Nothing calls this. It's here to prove that typing any word in the list, and then Enter, casts
 // it.
 pub fn casts_what_is_typed(edit state: App, net: Word) -> ProofOnly<Bool> {
-  require state.chase.outcome is :under_way and state.menu is :closed and state.typed.is_empty()
+  require state.chase().outcome is :under_way and state.menu is :closed and state.typed.is_empty()
   require river.built_in.has(net)
 
   claim result
 
-  spec before = state.chase
+  spec before = state.chase()
   _ = press(edit state, :char(Char(net.letters[0])))
   _ = press(edit state, :char(Char(net.letters[1])))
   _ = press(edit state, :char(Char(net.letters[2])))
   _ = press(edit state, :char(Char(net.letters[3])))
   _ = press(edit state, :enter)
-  proof_only(state.chase.is_one_cast_after(before, net))
+  proof_only(state.chase().is_one_cast_after(before, net))
 }
 
 // Nothing calls this either. It proves that typing any other letters, however few or many, and then
 // Enter, costs nothing.
 pub fn refuses_what_is_mistyped(edit state: App, letters: [u8]) {
-  require state.chase.outcome is :under_way and state.menu is :closed and state.typed.is_empty()
+  require state.chase().outcome is :under_way and state.menu is :closed and state.typed.is_empty()
   require every letter in letters { letter is 'a'..='z' | 'A'..='Z' }
   proved require every net in river.built_in {
     not net.is_spelled(letters.map(letter => letter.lower_ascii()))

@@ -24,7 +24,7 @@ test "a Backspace that arrives as Ctrl-H corrects the word" {
 test "a cast shows its distance and the position that changed" {
   var game = Game.new()
   screen = game.press("fish\r")
-  clue = game.state.chase.clues[0]
+  clue = game.state.chase().clues[0]
   changed = clue.changed else panic("he starts in open water")
   pattern = ["◆··· 1st", "·◆·· 2nd", "··◆· 3rd", "···◆ 4th"][changed]
   expect screen.contains("1 #FISH  {clue.distance} away  {pattern}")
@@ -124,7 +124,7 @@ fn side_words(screen: Str) -> List<Text> {
 test "a win shows the whole route in order, and typing ahead doesn't dismiss it" {
   var game = Game.new()
   screen = game.win()
-  expect screen.contains("Caught in {game.state.chase.clues.size} casts!")
+  expect screen.contains("Caught in {game.state.chase().clues.size} casts!")
   expect side_words(screen) == game.route()
   expect game.press("quit\r\r") == screen
 }
@@ -132,12 +132,12 @@ test "a win shows the whole route in order, and typing ahead doesn't dismiss it"
 test "Space starts a new chase, and the best score is kept" {
   var game = Game.new()
   _ = game.win()
-  first = game.state.chase.clues.size
+  first = game.state.chase().clues.size
   screen = game.press(" ")
   expect screen.contains("best: {first} casts") and screen.contains("Cast anywhere")
 
   _ = game.win()
-  best = min(first, game.state.chase.clues.size)
+  best = min(first, game.state.chase().clues.size)
   expect game.press(" {escape}gg").contains("best: {best} casts")
 }
 
@@ -193,9 +193,9 @@ test "Tab shows the hiding places in place of the rules, and hides them again" {
 
 test "scrolling reaches every hiding place" {
   var game = Game.new(), seen = Set.of(side_words(game.press("fish\r\t")))
-  expect seen.size < game.state.chase.hiding_places.size
+  expect seen.size < game.state.chase().hiding_places.size
   for _ in 0..40 { seen.extend(side_words(game.press(page_down))) }
-  expect seen.keys() == game.state.chase.hiding_places.map(place => capitals(place))
+  expect seen.keys() == game.state.chase().hiding_places.map(place => capitals(place))
 }
 
 test "paging down a short window's hiding places shows the true one" {
@@ -208,8 +208,8 @@ test "paging down a short window's hiding places shows the true one" {
 test "the list on the screen had Loki's word in it at every turn" {
   var game = Game.new((200, 80), each(0..4)), rng = random.new(1)
   var screens: List<Text> = [game.press("\t")]
-  while game.state.chase.outcome is :under_way {
-    net = sensible_net(game.state.chase, edit rng)
+  while game.state.chase().outcome is :under_way {
+    net = sensible_net(game.state.chase(), edit rng)
     screens.push(game.press("{net.text()}\r"))
   }
 
@@ -217,7 +217,7 @@ test "the list on the screen had Loki's word in it at every turn" {
   for turn, place in route { expect side_words(screens[turn]).has(place) }
 
   // The list also told the player how to finish.
-  last_net = game.state.chase.clues[route.size - 1].net.text()
+  last_net = game.state.chase().clues[route.size - 1].net.text()
   line = screens[route.size - 1].lines()
       .first_where(line => line.contains("│ {route[route.size - 1]} "))
     else ""

@@ -1,0 +1,2 @@
+// Returns a game that's in the middle of this chase.
+pub fn in_chase(take chase: Chase, seed: Int) -> Single { Single { chase, rng: random.new(seed) } }
