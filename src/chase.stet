@@ -11,7 +11,8 @@ import ./word { Position, Word, letters_apart }
 // What the player learned from one cast. `changed` is none if Loki couldn't move.
 pub data Clue { net: Word, distance: Int, changed: Position? }
 
-pub type Outcome = under_way | caught | given_up
+// He has `escaped` when a hunt's casts have run out.
+pub type Outcome = under_way | caught | given_up | escaped
 
 pub type NotInRiver { pub word: Word }
 
@@ -174,7 +175,11 @@ pub spec fn Chase.is_one_cast_after(self, earlier: Chase, net: Word) -> Bool {
   @continues(earlier)
     and @clues.size == earlier.clues.size + 1
     and @clues[earlier.clues.size].net == net
-    and @outcome == if earlier.is_closed_by(net) { Outcome.caught } else { Outcome.under_way }
+    and if earlier.is_closed_by(net) {
+      @outcome is :caught
+    } else {
+      @outcome is :under_way | :escaped
+    }
 }
 
 // Whether his latest move was to the narrowest water that he could reach, going by the ways out
@@ -211,7 +216,9 @@ pub fn Chase.cast(edit self, net: Word, edit rng: Rng) {
   claim never panics
   claim fails == not (old @words).has(net)
   claim if fails { identical(self, old self) and identical(rng, old rng) }
-  claim if succeeds { @is_one_cast_after(old self, net) }
+  claim if succeeds {
+    @is_one_cast_after(old self, net) and @outcome is not :escaped
+  }
 
   // The listed ways out never mislead. At a dead end any cast catches him, with one way left only a
   // net there does, and with more, none does.
@@ -271,6 +278,14 @@ pub fn Chase.give_up(edit self) {
   claim identical(self, Chase { ..old self, outcome: :given_up })
 
   @outcome = :given_up
+}
+
+pub fn Chase.let_escape(edit self) {
+  require @outcome is :under_way
+
+  claim identical(self, Chase { ..old self, outcome: :escaped })
+
+  @outcome = :escaped
 }
 
 // This is the only way for another module to learn where Loki is.

@@ -13,8 +13,11 @@ pub type Single {
   // Every chase that's played is in the built-in list.
   claim @chase.words[..] == river.built_in
 
+  // It has the usual rules, and no limit on casts.
+  claim @chase.rules is :usual and @chase.outcome is not :escaped
+
 pub fn Single.new(seed: Int) -> Single {
-  claim result.chase.began_in_open_water() and result.chase.rules is :usual
+  claim result.chase.began_in_open_water()
 
   var rng = random.new(seed)
   Single { chase: Chase.begin(edit rng), rng }
@@ -24,7 +27,6 @@ pub fn Single.play(edit self, move: Move) {
   require move.is_allowed_in(@chase)
 
   claim move.leads(old @chase, @chase)
-  claim if move is :go_on { @chase.rules is :usual }
 
   // Only a win can improve the best score.
   claim if @chase.outcome is :caught {

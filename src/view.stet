@@ -32,8 +32,8 @@ pub fn show(edit state: App) {
 }
 
 fn draw(state: App) {
-  // It doesn't find Loki by giving up a copy of the chase, or by casting in one.
-  claim Chase.give_up never called and Chase.cast never called
+  // It doesn't find Loki by ending a copy of the chase, or by casting in one.
+  claim Chase.give_up never called and Chase.let_escape never called and Chase.cast never called
   claim ui.quit never called
 
   title_line(state)
