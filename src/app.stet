@@ -1,5 +1,7 @@
 // The state of the interface, and what the player can do to it. There are no ports here.
 import ./chase { Chase }
+import ./hunt { Hunt }
+import ./mode { Mode }
 import ./river
 import ./single { Single }
 import ./word { Word }
@@ -14,7 +16,7 @@ pub type Refusal = wrong_length | unknown(Word)
 pub type Menu = closed | open | asking_to_give_up | asking_to_quit
 
 pub type App {
-  pub readonly mode: Single,
+  pub readonly mode: Mode,
   pub readonly typed: Text = "",
   pub readonly refusal: Refusal? = none,
   pub shows_hiding_places: Bool = false,
@@ -25,11 +27,10 @@ pub type App {
 
   // A chase that's under way is never replaced or rewritten.
   claim every method {
-    if (old @mode).chase.outcome is :under_way { @mode.chase.continues((old @mode).chase) }
+    if (old @mode).chase().outcome is :under_way { @mode.chase().continues((old @mode).chase()) }
   }
 
-// Returns the chase that's under way, or the one that has just ended.
-pub fn App.chase(self) -> read Chase { @mode.chase }
+pub fn App.chase(self) -> read Chase { @mode.chase() }
 
 // Whether nothing has happened in the game since `earlier`, and Loki's luck is as it was.
 pub spec fn App.has_same_game(self, earlier: App) -> Bool { identical(@mode, earlier.mode) }
@@ -44,7 +45,9 @@ pub spec fn App.has_entered_word(self, earlier: App) -> Bool {
   }
 }
 
-pub fn App.new(seed: Int) -> App { App { mode: Single.new(seed) } }
+pub fn App.new(seed: Int) -> App { App { mode: :single(Single.new(seed)) } }
+
+pub fn App.hunting(take current: Hunt) -> App { App { mode: :hunt(current) } }
 
 // Anything but a letter from A to Z is ignored, as is a thirteenth letter.
 pub fn App.type_letter(edit self, key: Char) {

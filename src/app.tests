@@ -23,4 +23,4 @@ test "Loki's wandering is drawn afresh in each turn" {
 }
 
 // Returns an app that's in the middle of this chase.
-pub fn resumed(take chase: Chase, seed: Int) -> App { App { mode: in_chase(chase, seed) } }
+pub fn resumed(take chase: Chase, seed: Int) -> App { App { mode: :single(in_chase(chase, seed)) } }

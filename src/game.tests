@@ -5,7 +5,9 @@ import extra/tui { Frame }
 import ./app { App, resumed }
 import ./chase { Chase }
 import ./helpers { sensible_net }
+import ./hunt { seeded }
 import ./look { capitals }
+import ./move { Move }
 import ./rules { Rules }
 import ./view
 
@@ -19,6 +21,10 @@ pub data Game { state: App, session: ui.Session }
 
 pub fn Game.new(size: (Int, Int) = (80, 24), seed: Int = 5) -> Game {
   Game { state: App.new(seed), session: ui.Session.new(size) }
+}
+
+pub fn Game.hunting(size: (Int, Int) = (80, 24), seed: Int = 1) -> Game {
+  Game { state: App.hunting(seeded(seed)), session: ui.Session.new(size) }
 }
 
 // Begins the seed's chase under these rules.
@@ -50,4 +56,12 @@ pub fn Game.win(edit self) -> Text {
 
 pub fn Game.route(self) -> List<Text> {
   (@state.chase().revealed_route() else panic("the chase isn't over")).map(place => capitals(place))
+}
+
+pub fn keys_for(move: Move) -> Text {
+  match move {
+    :cast(net) => "{net.text()}\r"
+    :give_up => "{escape}gg"
+    :go_on => " "
+  }
 }

@@ -14,6 +14,8 @@ pub fn run(text: Str, style: Style = plain) -> Run { Run { text, style } }
 
 pub fn capitals(word: Word) -> Text { word.text().upper_ascii() }
 
+pub fn casts(count: Size) -> Text { count.with_noun("cast", "casts") }
+
 // Writes `to`, and picks out the letter in which it differs from `from`.
 pub fn moved_word(from: Word, to: Word) -> List<Run> {
   text = capitals(to)

@@ -1,17 +1,20 @@
-// salmon [--seed N]
+// salmon [--seed N] [--hunt]
 //
 // Plays Net the Salmon Word on the terminal until the player quits.
 import cli
 import io
+import random
 import screen_io { ScreenIo }
 import terminal
 import extra/term_ui as ui
 import ./app { App }
+import ./hunt { Hunt }
 import ./view
 
 // Chase Loki through a river of four-letter words.
 data Options {
   seed: Int?,  // with the same number and the same casts, Loki swims the same way
+  hunt: Bool,  // play four chases on one stock of casts
 }
 
 Options is cli.Cli { seed as "--seed N" }
@@ -36,7 +39,13 @@ fn run_on_screen(edit app: App) -> ui.Ending {
 
 fn main() -> u8 {
   options = cli.read<Options>("salmon") catch e { return cli.report(e) }
-  var app = App.new(options.seed else Random.below(Int.max_value()))
+  seed = options.seed else Random.below(Int.max_value())
+  var app = if options.hunt {
+    App.hunting(Hunt.begin(random.new(seed), none))
+  } else {
+    App.new(seed)
+  }
+
   ending = run_on_screen(edit app) catch e {
     return io.report(1, "salmon: can't use the terminal: {e}")
   }

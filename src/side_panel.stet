@@ -4,6 +4,7 @@ import extra/term_ui as ui
 import extra/tui { Event, Run }
 import ./app { App }
 import ./chase { Chase }
+import ./hunt
 import ./look { capitals, run }
 import ./rules { Rules }
 import ./word { Word }
@@ -17,6 +18,8 @@ const page_rows = 4
 // With more hiding places than this, they're packed into rows without their ways out.
 const max_detailed_places = 30
 
+const about_the_stock = "A hunt is four chases on one stock of casts. Each catch but the last adds {hunt.reward}. Run out, and the hunt is lost."
+
 pub fn show(state: App) {
   current = state.chase()
   if current.revealed_route() is some(route) {
@@ -25,7 +28,10 @@ pub fn show(state: App) {
     title = current.hiding_places.size.with_noun("hiding place", "hiding places")
     scrolling_panel("places {current.clues.size}", title, () => show_hiding_places(current))
   } else {
-    scrolling_panel("rules", "How to play", () => ui.text(how_to_play(current.rules)))
+    scrolling_panel("rules", "How to play", () => {
+      ui.text(how_to_play(current.rules))
+      if state.mode is :hunt(_) { ui.text("\n{about_the_stock}") }
+    })
   }
 }
 

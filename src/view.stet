@@ -4,7 +4,8 @@ import extra/tui { Event, Key, Run }
 import ./app { App, Menu }
 import ./cast_log
 import ./chase { Chase, Clue }
-import ./look { capitals, run }
+import ./hunt_text
+import ./look { capitals, casts, run }
 import ./river
 import ./rules { Rules }
 import ./scene
@@ -36,7 +37,11 @@ fn draw(state: App) {
   claim Chase.give_up never called and Chase.let_escape never called and Chase.cast never called
   claim ui.quit never called
 
-  title_line(state)
+  match state.mode {
+    :single(single) => title_line(single.best)
+    :hunt(hunt) => hunt_text.title_line(hunt)
+  }
+
   ui.with_size((columns, rows) => {
     if columns >= scene.min_width and rows >= scene.height + min_panel_rows {
       scene.show(state.chase())
@@ -52,6 +57,7 @@ fn draw(state: App) {
   ui.column(padding: (1, 0), () => {
     ui.column(height: :fixed(2), () => ui.styled_text(news(state)))
     if state.chase().outcome is :under_way { prompt(state.typed) }
+    if state.mode is :hunt(hunt) and hunt.is_over() { ui.styled_text(hunt_text.tally(hunt)) }
     ui.styled_text(key_help(state), wraps: false)
   })
 
@@ -168,14 +174,16 @@ fn menu(state: App) {
       menu_item("Q", "quit")
       menu_item("Esc", "back to the river")
     })
-    :asking_to_give_up => question("Give up?", "G", "give up")
-    :asking_to_quit => question("Quit?", "Q", "quit")
+    :asking_to_give_up =>
+      question("Give up?", "G", "give up", state, in_a_hunt: "You'll lose the whole hunt.")
+    :asking_to_quit => question("Quit?", "Q", "quit", state, in_a_hunt: "The hunt ends here.")
   }
 }
 
-fn question(title: Str, key: Str, action: Str) {
+fn question(title: Str, key: Str, action: Str, state: App, in_a_hunt: Str) {
   ui.dialog("question", title, width: :fixed(menu_width), () => {
     ui.styled_text([run("Press "), run(key, look.strong), run(" again to {action}.")])
+    if state.mode is :hunt(_) { ui.text(in_a_hunt) }
     ui.text("Any other key goes back.", style: look.faint)
   })
 }
@@ -184,15 +192,13 @@ fn menu_item(key: Str, action: Str) {
   ui.styled_text([run(key.pad_end(5), look.strong), run(action)], wraps: false)
 }
 
-fn title_line(state: App) {
+fn title_line(best: Size?) {
   ui.row(padding: (1, 0), () => {
     ui.label("NET THE SALMON WORD", style: look.salmon)
     ui.spacer()
-    if state.mode.best is some(best) { ui.label("best: {casts(best)}", style: look.faint) }
+    if best is some(count) { ui.label("best: {casts(count)}", style: look.faint) }
   })
 }
-
-fn casts(count: Size) -> Text { count.with_noun("cast", "casts") }
 
 fn panels(state: App, width_of_log: ui.Length) {
   cast_log.show(state.chase(), width_of_log)
@@ -211,7 +217,12 @@ fn news(state: App) -> List<Run> {
   }
 
   if state.chase().revealed_route() is some(route) {
-    return ending(state.chase(), route[route.size - 1])
+    place = run(capitals(route[route.size - 1]), look.salmon)
+    return if state.mode is :hunt(hunt) {
+      hunt_text.ending(hunt, place)
+    } else {
+      ending(state.chase(), place)
+    }
   }
 
   rules = state.chase().rules
@@ -227,8 +238,7 @@ table opening(rules: Rules) -> Str {
   :falls  => "Here only a net right on him frightens him."
 }
 
-fn ending(current: Chase, last_place: Word) -> List<Run> {
-  place = run(capitals(last_place), look.salmon)
+fn ending(current: Chase, place: Run) -> List<Run> {
   if current.outcome is :given_up {
     return [run("Loki laughs, and makes for the sea. He was at "), place, run(".")]
   }
@@ -275,6 +285,8 @@ fn key_help(state: App) -> List<Run> {
   if state.chase().outcome is :under_way {
     keys.push(("Enter", "cast"))
     keys.push(("Tab", if state.shows_hiding_places { "rules" } else { "hiding places" }))
+  } else if state.mode is :hunt(hunt) {
+    keys.push(("Space", if hunt.is_over() { "new hunt" } else { "next reach" }))
   } else {
     keys.push(("Space", "new chase"))
   }

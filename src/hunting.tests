@@ -1,0 +1,125 @@
+// A hunt, played by its keys.
+import extra/tui { Frame }
+import ./game { Game, escape, keys_for, page_down }
+import ./hunt { sensible_moves }
+import ./look
+
+pub const first_catch = "ZAPS\rAMPS\rGALA\rBELL\rGELS\r"
+pub const last_cast_catch = "AMPS\rZIPS\rGALA\rAILS\r" + "BELL\r".repeat(25) + "GELS\r"
+
+const thirty_misses = "ZAPS\rAMPS\rGALA\r" + "BELL\r".repeat(27)
+
+fn title(screen: Str) -> Text { screen.lines()[0].words().list().join(" ") }
+
+// Returns the screen's words with single spaces, so that it doesn't matter where a line wraps.
+fn unwrapped(screen: Str) -> Text { screen.words().list().join(" ") }
+
+test "the Pool is cleared in five casts, and Space starts the Reeds" {
+  var game = Game.hunting()
+  expect title(game.press("\t")) == "The Pool, reach 1 of 4 30 casts left"
+
+  refused = game.press("QZXJ\r")
+  expect refused.contains("QZXJ isn't in this river") and refused.contains("30 casts left")
+
+  first = game.press("ZAPS\r")
+  expect first.contains("29 casts left") and first.contains(" 2 hiding places ")
+  expect first.contains("│ GAPS ") and first.contains("│ YIPS ")
+
+  second = game.press("AMPS\r")
+  expect second.contains("AMPS lands 2 letters away. He bolts in fright")
+  expect second.contains(" 1 hiding place ") and second.contains("│ GALS ")
+
+  caught = game.press("GALA\rBELL\rGELS\r")
+  expect caught.contains("MAPS → GAPS → GALS → GELS → EELS") and caught.contains("Space next reach")
+  expect caught.contains("Caught in 5 casts! He had no way out of EELS. You gain 20 casts.")
+  expect title(caught) == "The Pool, reach 1 of 4 45 casts left record: 1 reach in 5 casts"
+
+  reeds = game.press(" ")
+  expect title(reeds) == "The Reeds, reach 2 of 4 45 casts left record: 1 reach in 5 casts"
+  expect reeds.contains(" 1,355 hiding places ")
+    and not reeds.contains("╳")
+    and not reeds.contains("#")
+}
+
+test "thirty misses lose the hunt, and Space begins a new one" {
+  var game = Game.hunting()
+  lost = game.press(thirty_misses)
+  expect lost.contains("The hunt is lost. Your last cast is spent, and he slips away to EELS.")
+  expect lost.contains("Casts made: Pool 30 = 30 in all") and lost.contains("MAPS → GAPS → GALS")
+  expect title(lost) == "The Pool, reach 1 of 4 0 casts left" and lost.contains("Space new hunt")
+  expect game.press("BELL\r") == lost
+  expect title(game.press(" ")) == "The Pool, reach 1 of 4 30 casts left"
+}
+
+test "the last cast catches him, and giving up in the Reeds loses the hunt" {
+  var game = Game.hunting()
+  expect title(game.press(last_cast_catch))
+    == "The Pool, reach 1 of 4 20 casts left record: 1 reach in 30 casts"
+  expect game.press(" FISH\r{escape}G").contains("You'll lose the whole hunt.")
+
+  lost = game.press("G")
+  expect lost.contains("The hunt is lost. Loki laughs") and lost.contains("Loki's route")
+  expect lost.contains("Casts made: Pool 30 + Reeds 1 = 31 in all")
+  expect title(lost) == "The Reeds, reach 2 of 4 19 casts left record: 1 reach in 30 casts"
+}
+
+test "a catch at the Falls wins the hunt, and the smallest window says so" {
+  set_time_limit(120s)
+  var game = Game.hunting((40, 12), seed: 0), counts: List<Int> = [0], screen = ""
+  for move in sensible_moves(0) {
+    if move is :go_on { counts.push(0) } else { counts[counts.size - 1] += 1 }
+    screen = game.press(keys_for(move))
+
+    cleared = counts.size - if screen.contains("Caught in") { 0 } else { 1 }
+    left = (30 + 20 * min(cleared, 3) - counts.sum()).with_noun("cast", "casts")
+    name = ["Pool", "Reeds", "Rapids", "Falls"][counts.size - 1]
+    expect title(screen) == "The {name}, reach {counts.size} of 4 {left} left"
+  }
+
+  [pool, reeds, rapids, falls] = counts else panic("there are four reaches")
+  expect screen.contains("The hunt is won!") and screen.contains(game.route()[0])
+  expect unwrapped(screen).contains(
+    "Pool {pool} + Reeds {reeds} + Rapids {rapids} + Falls {falls} = {counts.sum()} in all"
+  )
+
+  game.session.resize((80, 24))
+  expect title(game.press(" "))
+    == "The Pool, reach 1 of 4 30 casts left record: 4 reaches in {counts.sum()} casts"
+}
+
+test "the menu and its questions don't hide the reach or the casts left" {
+  var game = Game.hunting((40, 12))
+  screen = game.press(escape + each("", "g", "q"))
+  expect title(screen) == "The Pool, reach 1 of 4 30 casts left"
+}
+
+fn is_warning(frame: Frame) -> Bool {
+  frame.runs()[0].any(run => run.text.contains(" left") and run.style == look.warning)
+}
+
+test "five casts or fewer stand out" {
+  var game = Game.hunting(each((80, 24), (40, 12)))
+  expect not is_warning(game.frame_after("LYNX\r".repeat(24)))
+  for _ in 0..6 { expect is_warning(game.frame_after("LYNX\r")) }
+}
+
+test "the record is shown whole or not at all" {
+  var game = Game.hunting()
+  _ = game.press(first_catch)
+  for columns in 40..=80 {
+    game.session.resize((columns, 12))
+    record = if columns >= 66 { " record: 1 reach in 5 casts" } else { "" }
+    expect title(game.press("")) == "The Pool, reach 1 of 4 45 casts left{record}"
+  }
+}
+
+test "between two reaches there's nothing to give up" {
+  var game = Game.hunting()
+  cleared = game.press(first_catch)
+  expect game.press("{escape}gg") == cleared
+}
+
+test "the rules panel explains the stock" {
+  var game = Game.hunting()
+  expect game.press(page_down.repeat(3)).contains("A hunt is four chases on one stock")
+}
