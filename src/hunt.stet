@@ -1,4 +1,5 @@
 // A hunt: four chases on one stock of casts, and the record that hunts compete for.
+import bytes { Bytes }
 import random { Rng }
 import ./chase { Chase }
 import ./move { Move }
@@ -29,6 +30,12 @@ fn Score.beats(self, record: Score?) -> Bool {
   @reaches > other.reaches or (@reaches == other.reaches and @casts < other.casts)
 }
 
+// All that's needed to play a hunt again: Loki's luck and the record as it began, and every move
+// since. This is what's saved, so a file can't hold a state that the rules don't lead to.
+pub data History { luck: Rng, record: Score?, moves: List<Move> = [] }
+
+pub History is Bytes { is_saved = true }
+
 pub type Stage = chasing | between_reaches | won | lost
 
 pub type Hunt {
@@ -38,6 +45,7 @@ pub type Hunt {
   pub readonly earlier_casts: List<Size> = [],
   pub readonly casts_left: Size = first_stock,
   pub readonly record: Score?,
+  pub readonly history: History,
   rng: Rng,
 }
   // Each reach has its own rules, in the built-in list.
@@ -70,11 +78,22 @@ pub spec fn Hunt.is_new(self) -> Bool {
   @earlier_casts.is_empty() and @casts_left == 30 and Move.go_on.leads(@chase, @chase)
 }
 
-pub fn Hunt.begin(take rng: Rng, record: Score?) -> Hunt {
+pub fn Hunt.begin(luck: Rng, record: Score?) -> Hunt {
   claim result.is_new() and result.record == record
 
-  var luck = rng
-  Hunt { chase: Chase.begin(edit luck, rules_in(1)), record, rng: luck }
+  var rng = luck
+  Hunt { chase: Chase.begin(edit rng, rules_in(1)), record, history: History { luck, record }, rng }
+}
+
+// Returns the hunt that has this history, or none if one of its moves couldn't have been made.
+pub fn Hunt.resume(history: History) -> Hunt? {
+  var hunt = Hunt.begin(history.luck, history.record)
+  for move in history.moves {
+    if not move.is_allowed_in(hunt.chase) { return none }
+    hunt.play(move)
+  }
+
+  hunt
 }
 
 pub fn Hunt.reach(self) -> Reach { @earlier_casts.size + 1 }
@@ -122,6 +141,7 @@ pub fn Hunt.play(edit self, move: Move) {
     @record == was.record
   }
 
+  @history.moves.push(move)
   match move {
     :cast(net) => {
       @chase.cast(net, edit @rng) catch _ { panic("an allowed cast is in the river") }

@@ -11,6 +11,16 @@ pub fn after_casts(take hunt: Hunt, nets: Str) -> Hunt {
 
 pub fn seeded(seed: Int, record: Score? = none) -> Hunt { Hunt.begin(random.new(seed), record) }
 
+// This includes Loki's route and his luck, so such hunts go on alike.
+pub fn is_same(a: Hunt, b: Hunt) -> Bool {
+  a.chase == b.chase
+    and a.earlier_casts == b.earlier_casts
+    and a.casts_left == b.casts_left
+    and a.record == b.record
+    and bytes.encode(a.history) == bytes.encode(b.history)
+    and a.rng.stand_in() == b.rng.stand_in()
+}
+
 // Returns the moves with which a sensible player takes the seed's hunt to its end.
 pub fn sensible_moves(seed: Int) -> List<Move> {
   var hunt = seeded(seed), rng = random.new(1), moves = List<Move>()
