@@ -1,7 +1,8 @@
-// The state of the interface, and what the player can do to it. There are no ports here.
+// The state of the interface, and what the player can do to it.
 import ./chase { Chase }
 import ./hunt { Hunt }
 import ./mode { Mode }
+import ./move { Move }
 import ./river
 import ./single { Single }
 import ./word { Word }
@@ -9,8 +10,8 @@ import ./word { Word }
 // How many letters the prompt keeps.
 const max_typed = 12
 
-// Why Enter didn't cast a net.
-pub type Refusal = wrong_length | unknown(Word)
+// Why Enter didn't cast a net, or another move wasn't made.
+pub type Refusal = wrong_length | unknown(Word) | not_saved
 
 // While a chase is under way, the menu asks before it gives up or quits.
 pub type Menu = closed | open | asking_to_give_up | asking_to_quit
@@ -35,11 +36,20 @@ pub fn App.chase(self) -> read Chase { @mode.chase() }
 // Whether nothing has happened in the game since `earlier`, and Loki's luck is as it was.
 pub spec fn App.has_same_game(self, earlier: App) -> Bool { identical(@mode, earlier.mode) }
 
+// Whether this is `earlier` after the move, or as it was because a hunt couldn't be saved.
+pub spec fn App.has_played(self, earlier: App, move: Move) -> Bool {
+  if @refusal == :not_saved {
+    @mode is :hunt(_) and @has_same_game(earlier)
+  } else {
+    @refusal is none and move.leads(earlier.chase(), @chase())
+  }
+}
+
 // Whether this is `earlier` after Enter. If what was typed is in the list, that very word has been
-// cast. Anything else has been refused, at no cost.
+// played. Anything else has been refused, at no cost.
 pub spec fn App.has_entered_word(self, earlier: App) -> Bool {
   if river.built_in.first_where(net => net.is_spelled(earlier.typed)) is some(net) {
-    @refusal is none and @typed.is_empty() and @chase().is_one_cast_after(earlier.chase(), net)
+    @typed.is_empty() and @has_played(earlier, :cast(net))
   } else {
     @refusal is not none and @has_same_game(earlier)
   }
@@ -93,25 +103,31 @@ pub fn App.cast_typed_word(edit self) {
   }
 
   @typed.clear()
-  @refusal = none
-  if @chase().words.has(net) { @mode.play(:cast(net)) } else { @refusal = :unknown(net) }
+  if @chase().words.has(net) { @play(:cast(net)) } else { @refusal = :unknown(net) }
 }
 
 pub fn App.give_up(edit self) {
   require @chase().outcome is :under_way
 
-  claim @chase().outcome is :given_up and @chase().clues == (old self).chase().clues
+  claim @has_played(old self, :give_up)
 
-  @mode.play(:give_up)
-  @typed.clear()
-  @refusal = none
+  @play(:give_up)
+  if @refusal is none { @typed.clear() }
 }
 
-pub fn App.begin_again(edit self) {
+pub fn App.go_on(edit self) {
   require @chase().outcome is not :under_way
 
-  claim @chase().outcome is :under_way and @chase().clues.is_empty()
-  claim @chase().began_in_open_water()
+  claim @has_played(old self, :go_on)
 
-  @mode.play(:go_on)
+  @play(:go_on)
+}
+
+fn App.play(edit self, move: Move) {
+  require move.is_allowed_in(@chase())
+
+  claim @has_played(old self, move)
+
+  @refusal = none
+  @mode.play(move) catch _ { @refusal = :not_saved }
 }

@@ -5,10 +5,12 @@ import extra/tui { Frame }
 import ./app { App, resumed }
 import ./chase { Chase }
 import ./helpers { sensible_net }
-import ./hunt { seeded }
+import ./hunt { History, Hunt, seeded }
 import ./look { capitals }
+import ./mode { Saves }
 import ./move { Move }
 import ./rules { Rules }
+import ./saved_hunt
 import ./view
 
 pub const escape = "\x1b"
@@ -17,7 +19,17 @@ pub const down = "\x1b[B"
 pub const page_up = "\x1b[5~"
 pub const page_down = "\x1b[6~"
 
-pub data Game { state: App, session: ui.Session }
+pub data FakeSaves { contents: List<u8> = [], is_broken: Bool = false }
+
+FakeSaves is Saves {
+  fn save(edit self, history: History) -> Saves.save {
+    if @is_broken { return :failed }
+    @contents = saved_hunt.encode(history)
+    :saved
+  }
+}
+
+pub data Game { state: App, session: ui.Session, saves: FakeSaves = FakeSaves {} }
 
 pub fn Game.new(size: (Int, Int) = (80, 24), seed: Int = 5) -> Game {
   Game { state: App.new(seed), session: ui.Session.new(size) }
@@ -37,7 +49,9 @@ pub fn Game.with_rules(rules: Rules, size: (Int, Int) = (80, 24), seed: Int = 5)
 pub fn Game.frame_after(edit self, keys: Str) -> Frame {
   @session.send_keys(keys, uses_alt: false)
   edit state = @state
-  @session.render((edit provider) => with ui.View = edit provider { view.show(edit state) })
+  with Saves = edit @saves {
+    @session.render((edit provider) => with ui.View = edit provider { view.show(edit state) })
+  }
 }
 
 // Types the keys, and returns the text on the screen.
@@ -52,6 +66,11 @@ pub fn Game.win(edit self) -> Text {
   }
 
   @press("")
+}
+
+pub fn Game.hunt(self) -> Hunt {
+  :hunt(current) = @state.mode else panic("it's a single chase")
+  current
 }
 
 pub fn Game.route(self) -> List<Text> {

@@ -1,23 +1,25 @@
-// salmon [--seed N] [--hunt]
+// salmon [--seed N] [--hunt [--save FILE]]
 //
 // Plays Net the Salmon Word on the terminal until the player quits.
 import cli
 import io
-import random
 import screen_io { ScreenIo }
+import settings
 import terminal
 import extra/term_ui as ui
 import ./app { App }
-import ./hunt { Hunt }
+import ./mode { Saves }
+import ./save_file { Problem }
 import ./view
 
 // Chase Loki through a river of four-letter words.
 data Options {
-  seed: Int?,  // with the same number and the same casts, Loki swims the same way
-  hunt: Bool,  // play four chases on one stock of casts
-}
+  seed: Int?,       // with the same number and the same casts, Loki swims the same way
+  hunt: Bool,       // play four chases on one stock of casts, or resume such a hunt
+  save: cli.File?,  // keep the hunt in this file, and not in ~/.salmon-hunt
+} where hunt or save is none, "--save needs --hunt"
 
-Options is cli.Cli { seed as "--seed N" }
+Options is cli.Cli { seed as "--seed N", save as "--save FILE" }
 
 // How long the program has to finish after a signal such as SIGTERM.
 const time_to_stop = 5s
@@ -37,15 +39,7 @@ fn run_on_screen(edit app: App) -> ui.Ending {
   ending
 }
 
-fn main() -> u8 {
-  options = cli.read<Options>("salmon") catch e { return cli.report(e) }
-  seed = options.seed else Random.below(Int.max_value())
-  var app = if options.hunt {
-    App.hunting(Hunt.begin(random.new(seed), none))
-  } else {
-    App.new(seed)
-  }
-
+fn play(take app: App) -> u8 {
   ending = run_on_screen(edit app) catch e {
     return io.report(1, "salmon: can't use the terminal: {e}")
   }
@@ -54,4 +48,27 @@ fn main() -> u8 {
     :quit => 0
     :interrupted => 130  // as a shell reports Ctrl-C
   }
+}
+
+fn play_hunt(path: Path, seed: Int) -> u8 {
+  (file, hunt) = save_file.open(path, seed) catch e {
+    return match e {
+      Problem(:not_a_hunt) => io.report(1, "salmon: {path} isn't a sound saved hunt")
+      Problem(:in_use) => io.report(1, "salmon: {path} is in use by another hunt")
+      io.Error(cause) => io.report(1, "salmon: can't keep the hunt in {path}: {cause}")
+    }
+  }
+
+  with Saves = file { play(App.hunting(hunt)) }
+}
+
+fn main() -> u8 {
+  options = cli.read<Options>("salmon") catch e { return cli.report(e) }
+  seed = options.seed else Random.below(Int.max_value())
+  if not options.hunt { return play(App.new(seed)) }
+  if options.save is some(file) { return play_hunt(file.path(), seed) }
+
+  path = (settings.path("HOME/.salmon-hunt") catch _ { none })
+    else return io.report(1, "salmon: can't find ~/.salmon-hunt without HOME, so use --save FILE")
+  play_hunt(path, seed)
 }

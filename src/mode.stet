@@ -1,8 +1,24 @@
 // Which of the two games is being played.
 import ./chase { Chase }
-import ./hunt { Hunt }
+import ./hunt { History, Hunt }
 import ./move { Move }
 import ./single { Single }
+
+// Where a hunt is kept.
+pub port Saves {
+  save(history: History) keeps within forever -> saved | failed
+}
+
+// A single chase has no file.
+pub type Nowhere {}
+
+pub Nowhere is Saves {
+  fn save(self, _history: History) -> Saves.save { :failed }
+}
+
+default Saves = Nowhere {}
+
+pub type NotSaved {}
 
 pub type Mode = single(Single) | hunt(Hunt)
 
@@ -14,13 +30,32 @@ pub fn Mode.chase(self) -> read Chase {
   }
 }
 
+// A hunt's move is tried on a copy, which only takes the hunt's place once it has been saved.
 pub fn Mode.play(edit self, move: Move) {
   require move.is_allowed_in(@chase())
 
-  claim move.leads((old self).chase(), @chase())
+  claim if succeeds { move.leads((old self).chase(), @chase()) } else { identical(self, old self) }
+  claim (self is :single(_)) == ((old self) is :single(_))
+
+  // A single chase saves nothing. A hunt's move is made exactly when the hunt that follows is
+  // saved.
+  claim match self {
+    :single(_) => succeeds and Saves.save never called
+    :hunt(hunt) => Saves.save.calls.size == 1
+      and if succeeds {
+        last Saves.save(history) returned :saved and identical(history, hunt.history)
+      } else {
+        not (Saves.save returned :saved)
+      }
+  }
 
   match edit self {
     :single(single) => single.play(move)
-    :hunt(hunt) => hunt.play(move)
+    :hunt(hunt) => {
+      var next = hunt
+      next.play(move)
+      if Saves.save(next.history) is not :saved { fail NotSaved {} }
+      hunt = next
+    }
   }
 }

@@ -76,7 +76,8 @@ fn handle(edit state: App, event: Event) -> Bool {
 
   // A chase that's under way is given up, or quit, only by the answer to that question.
   claim if was_under_way {
-    (state.chase().outcome is :given_up) == (was.menu is :asking_to_give_up and is_g)
+    (state.chase().outcome is :given_up)
+      == (was.menu is :asking_to_give_up and is_g and state.refusal != :not_saved)
   }
 
   claim (ui.quit called)
@@ -121,9 +122,9 @@ fn press(edit state: App, key: Key) -> Bool {
   claim if key is :enter and was_under_way and was.menu is :closed {
     state.has_entered_word(was)
   } else if key is :char('g' | 'G') and was_under_way and was.menu is :asking_to_give_up {
-    state.chase().outcome is :given_up and state.chase().continues(was.chase())
+    state.has_played(was, :give_up)
   } else if key is :char(' ') and not was_under_way and was.menu is :closed {
-    state.chase().outcome is :under_way and state.chase().clues.is_empty()
+    state.has_played(was, :go_on)
   } else {
     state.has_same_game(was)
   }
@@ -144,7 +145,7 @@ fn press(edit state: App, key: Key) -> Bool {
     }
 
     // This isn't Enter or a letter, so that someone who types ahead doesn't miss the route.
-    :char(' ') if not is_under_way => state.begin_again()
+    :char(' ') if not is_under_way => state.go_on()
     :up => ui.scroll_by(cast_log.list_name, -1)
     :down => ui.scroll_by(cast_log.list_name, 1)
     :escape => state.menu = :open
@@ -176,7 +177,8 @@ fn menu(state: App) {
     })
     :asking_to_give_up =>
       question("Give up?", "G", "give up", state, in_a_hunt: "You'll lose the whole hunt.")
-    :asking_to_quit => question("Quit?", "Q", "quit", state, in_a_hunt: "The hunt ends here.")
+    :asking_to_quit =>
+      question("Quit?", "Q", "quit", state, in_a_hunt: "The hunt is kept for next time.")
   }
 }
 
@@ -211,9 +213,13 @@ fn news(state: App) -> List<Run> {
     reason = match refusal {
       :wrong_length => "A net needs four letters."
       :unknown(net) => "{capitals(net)} isn't in this river."
+      :not_saved => "The hunt couldn't be saved."
     }
 
-    return [run(reason, look.warning), run(" Loki hasn't moved.")]
+    return [
+      run(reason, look.warning),
+      run(if refusal is :not_saved { " Nothing has changed." } else { " Loki hasn't moved." }),
+    ]
   }
 
   if state.chase().revealed_route() is some(route) {
@@ -297,20 +303,20 @@ fn key_help(state: App) -> List<Run> {
 }
 
 // Nothing calls this. It's here to prove that typing any word in the list, and then Enter, casts
-// it.
+// it, unless a hunt can't be saved.
 pub fn casts_what_is_typed(edit state: App, net: Word) -> ProofOnly<Bool> {
   require state.chase().outcome is :under_way and state.menu is :closed and state.typed.is_empty()
   require river.built_in.has(net)
 
   claim result
 
-  spec before = state.chase()
+  spec before = state
   _ = press(edit state, :char(Char(net.letters[0])))
   _ = press(edit state, :char(Char(net.letters[1])))
   _ = press(edit state, :char(Char(net.letters[2])))
   _ = press(edit state, :char(Char(net.letters[3])))
   _ = press(edit state, :enter)
-  proof_only(state.chase().is_one_cast_after(before, net))
+  proof_only(state.has_played(before, :cast(net)))
 }
 
 // Nothing calls this either. It proves that typing any other letters, however few or many, and then
