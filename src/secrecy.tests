@@ -6,6 +6,7 @@ import ./app { App, resumed }
 import ./chase { Chase, Clue, rerouted }
 import ./game { Game, escape, page_down, up }
 import ./helpers { sensible_net }
+import ./rules { Rules }
 import ./word { Word }
 
 // These reach both panels, both refusals, the menu and its questions, and none casts a net.
@@ -47,9 +48,17 @@ fn route_so_far(current: Chase) -> List<Word> {
 
 test "at each turn of a chase, the screens would be the same if he were somewhere else" {
   set_time_limit(120s)
-  (seed, size) = each((1, (80, 24)), (2, (160, 70)), (3, (44, 20)))
+  (seed, size, rules) = each(
+    (1, (80, 24), Rules.usual),
+    (2, (160, 70), Rules.usual),
+    (3, (44, 20), Rules.usual),
+    (4, (80, 24), Rules.pool),
+    (5, (80, 24), Rules.reeds),
+    (8, (80, 24), Rules.rapids),
+    (7, (80, 24), Rules.falls),
+  )
   var rng = random.new(seed), short_lists = 0, long_lists = 0, other_starts = 0
-  var current = Chase.begin(edit rng)
+  var current = Chase.begin(edit rng, rules)
   while current.outcome is :under_way {
     seen = screens(resumed(current, seed: 0), size)
     route = route_so_far(current)
@@ -72,9 +81,10 @@ test "at each turn of a chase, the screens would be the same if he were somewher
 // Here both chases are really played, so anything else that the app keeps could differ too.
 test "seeds that give the same clues give the same screens" {
   set_time_limit(120s)
+  is_hunt = each(false, true)
   var first_games = Map<List<Clue>, App>(), pairs = 0
   for seed in 0..30 {
-    var game = Game.new(seed: seed)
+    var game = if is_hunt { Game.hunting(seed: seed) } else { Game.new(seed: seed) }
     _ = game.press("lynx\ronyx\r")
     first = first_games.get_or_insert(game.state.chase().clues, game.state)
     if route_so_far(first.chase()) == route_so_far(game.state.chase()) { continue }
