@@ -7,6 +7,9 @@ import ./look { casts, run }
 // This many casts left, or fewer, stand out as a warning.
 const few_casts = 5
 
+// How many columns part the title line's items, where there's room.
+const wide_gap = 3
+
 table reach_name(reach: Reach) -> Str {
   1 => "Pool"
   2 => "Reeds"
@@ -18,16 +21,16 @@ table reach_name(reach: Reach) -> Str {
 pub fn title_line(current: Hunt) {
   place = "The {reach_name(current.reach())}, reach {current.reach()} of {reach_count}"
   stock = "{casts(current.casts_left)} left"
+  stock_style = if current.casts_left <= few_casts { look.warning } else { look.plain }
   ui.with_size(height: :fixed(1), (columns, _) => ui.row(padding: (1, 0), () => {
-    ui.label(place, style: look.salmon)
-    ui.label(
-      " {stock}",
-      style: if current.casts_left <= few_casts { look.warning } else { look.plain },
-    )
+    spare = columns - " {place}{stock} ".size
+    gap = spare.clamp(1, wide_gap)
+    ui.label(place + " ".repeat(gap), style: look.salmon)
+    ui.label(stock, style: stock_style)
     ui.spacer()
     if current.record is some(score) {
       record = "record: {score.reaches.with_noun("reach", "reaches")} in {casts(score.casts)}"
-      if " {place} {stock}  {record} ".size <= columns { ui.label(record, style: look.faint) }
+      if spare >= 2 * wide_gap + record.size { ui.label(record, style: look.faint) }
     }
   }))
 }

@@ -108,7 +108,7 @@ test "the record is shown whole or not at all" {
   _ = game.press(first_catch)
   for columns in 40..=80 {
     game.session.resize((columns, 12))
-    record = if columns >= 66 { " record: 1 reach in 5 casts" } else { "" }
+    record = if columns >= 69 { " record: 1 reach in 5 casts" } else { "" }
     expect title(game.press("")) == "The Pool, reach 1 of 4 45 casts left{record}"
   }
 }
