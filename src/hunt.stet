@@ -61,6 +61,7 @@ pub type Hunt {
 
   // There's a cast left as long as one can be made, and he only escapes when there's none.
   claim if @chase.outcome is :under_way { @casts_left > 0 }
+  claim if @chase.outcome is :caught and @earlier_casts.size < 3 { @casts_left >= 20 }
   claim if @chase.outcome is :escaped { @casts_left == 0 }
 
   // The record never gets worse.
