@@ -33,7 +33,7 @@ None.
 - The best score of single chases lasts until the program ends. It isn't saved, and has nothing to do with the hunt's record.
 - Between two reaches, the screen names the one that was just cleared. No chase is under way, so there's nothing to give up, and one Q in the menu quits.
 - A reach that I gave up before casting is listed at the end with 0 casts.
-- The hunt that Space begins draws on Loki's luck where the last one left off. The seed only sets a hunt that's begun as the program starts.
+- The hunt that Space begins takes its seed from Loki's luck in the last one. `--seed` only sets a hunt that's begun as the program starts.
 - A won or lost hunt isn't shown again at the next start. Only its record is kept.
 - An empty file isn't a sound saved hunt. The save file's folder has to exist already.
 - A hunt marks its file as in use by a lock on an empty file beside it, with `.lock` added to the name, which stays there. A symbolic link counts as the file that it leads to.

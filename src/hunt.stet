@@ -30,9 +30,9 @@ fn Score.beats(self, record: Score?) -> Bool {
   @reaches > other.reaches or (@reaches == other.reaches and @casts < other.casts)
 }
 
-// All that's needed to play a hunt again: Loki's luck and the record as it began, and every move
+// All that's needed to play a hunt again: its seed, the record as it began, and every move
 // since. This is what's saved, so a file can't hold a state that the rules don't lead to.
-pub data History { luck: Rng, record: Score?, moves: List<Move> = [] }
+pub data History { seed: Int, record: Score?, moves: List<Move> = [] }
 
 pub History is Bytes { is_saved = true }
 
@@ -79,16 +79,16 @@ pub spec fn Hunt.is_new(self) -> Bool {
   @earlier_casts.is_empty() and @casts_left == 30 and Move.go_on.leads(@chase, @chase)
 }
 
-pub fn Hunt.begin(luck: Rng, record: Score?) -> Hunt {
+pub fn Hunt.begin(seed: Int, record: Score?) -> Hunt {
   claim result.is_new() and result.record == record
 
-  var rng = luck
-  Hunt { chase: Chase.begin(edit rng, rules_in(1)), record, history: History { luck, record }, rng }
+  var rng = random.new(seed)
+  Hunt { chase: Chase.begin(edit rng, rules_in(1)), record, history: History { seed, record }, rng }
 }
 
 // Returns the hunt that has this history, or none if one of its moves couldn't have been made.
 pub fn Hunt.resume(history: History) -> Hunt? {
-  var hunt = Hunt.begin(history.luck, history.record)
+  var hunt = Hunt.begin(history.seed, history.record)
   for move in history.moves {
     if not move.is_allowed_in(hunt.chase) { return none }
     hunt.play(move)
@@ -161,7 +161,7 @@ pub fn Hunt.play(edit self, move: Move) {
     }
 
     :give_up => @chase.give_up()
-    :go_on if @is_over() => self = Hunt.begin(@rng, @record)
+    :go_on if @is_over() => self = Hunt.begin(@rng.below(Int.max_value()), @record)
     :go_on => {
       next = @reach() + 1
       @earlier_casts.push(@chase.clues.size)

@@ -1,7 +1,6 @@
 // The file that a hunt is kept in. No other module touches files.
 import file_details
 import io
-import random
 import ./hunt { History, Hunt }
 import ./mode { Saves }
 import ./saved_hunt
@@ -29,7 +28,7 @@ pub fn open(name: Path, seed: Int) -> (SaveFile, Hunt) fails Problem | io.Error 
   found = read_hunt(path)
   if found is some(unfinished) and not unfinished.is_over() { return (file, unfinished) }
 
-  fresh = Hunt.begin(random.new(seed), found?.record)
+  fresh = Hunt.begin(seed, found?.record)
   write(path, fresh.history)
   (file, fresh)
 }

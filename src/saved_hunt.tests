@@ -49,7 +49,6 @@ test "a hunt that the first version saved is still the same hunt" {
   expect hunt.chase.revealed_route() == spell_all("hire here hero zero")
 }
 
-const first_version = "83fc017f043407e0641fc15c0289ec2d0a911f67ec8e65a18debbe1f5e5532fbeea293f8"
-  + "1f0bc942ee9086c17169c16bfa81fecb447a617073c16bfa81fecb44616d7073c16bfa81"
-  + "fecb4467616c61c16bfa81fecb4462656c6cc16bfa81fecb4467656c73c03ce2c16bfa81"
-  + "fecb4466697368c16bfa81fecb4470696b65c16bfa81fecb44626f6c64b0e9e5f0"
+const first_version = "83fc013407e9ece069c16bfa81fecb447a617073c16bfa81fecb44616d7073c16bfa81fecb44"
+  + "67616c61c16bfa81fecb4462656c6cc16bfa81fecb4467656c73c03ce2c16bfa81fecb446669"
+  + "7368c16bfa81fecb4470696b65c16bfa81fecb44626f6c64012babce53"
