@@ -1,7 +1,7 @@
 // The state of the interface, and what the player can do to it.
 import ./chase { Chase }
 import ./hunt { Hunt }
-import ./mode { Mode }
+import ./mode { Mode, Saves }
 import ./move { Move }
 import ./river
 import ./single { Single }
@@ -23,6 +23,9 @@ pub type App {
   pub shows_hiding_places: Bool = false,
   pub menu: Menu = :closed,
 }
+  // The hunt that's played is always just the one that its history would be resumed as.
+  claim if @mode is :hunt(current) { current.is_resumable() }
+
   // The prompt holds up to twelve letters.
   claim @typed.size <= 12 and every letter in @typed.bytes { 'a' <= letter <= 'z' }
 
@@ -55,9 +58,17 @@ pub spec fn App.has_entered_word(self, earlier: App) -> Bool {
   }
 }
 
-pub fn App.new(seed: Int) -> App { App { mode: :single(Single.new(seed)) } }
+pub fn App.new(seed: Int) -> App {
+  claim result.mode is :single(_) and result.chase().began_in_open_water()
 
-pub fn App.hunting(take current: Hunt) -> App { App { mode: :hunt(current) } }
+  App { mode: :single(Single.new(seed)) }
+}
+
+pub fn App.hunting(take current: Hunt) -> App {
+  proved require current.is_resumable()
+
+  App { mode: :hunt(current) }
+}
 
 // Anything but a letter from A to Z is ignored, as is a thirteenth letter.
 pub fn App.type_letter(edit self, key: Char) {
@@ -127,6 +138,7 @@ fn App.play(edit self, move: Move) {
   require move.is_allowed_in(@chase())
 
   claim @has_played(old self, move)
+  claim (@refusal == :not_saved) == (Saves.save called and not (Saves.save returned :saved))
 
   @refusal = none
   @mode.play(move) catch _ { @refusal = :not_saved }

@@ -81,20 +81,55 @@ pub spec fn Hunt.is_new(self) -> Bool {
 
 pub fn Hunt.begin(seed: Int, record: Score?) -> Hunt {
   claim result.is_new() and result.record == record
+  claim identical(result.history, History { seed, record })
 
   var rng = random.new(seed)
   Hunt { chase: Chase.begin(edit rng, rules_in(1)), record, history: History { seed, record }, rng }
 }
 
+// Drawing a start isn't proved to end, so a spec function can only call it for an optional.
+fn begun(seed: Int, record: Score?) -> Hunt? { Hunt.begin(seed, record) }
+
+// The hunt that these moves lead to, or none if one of them couldn't have been made.
+spec fn replayed(seed: Int, record: Score?, moves: [Move]) -> Hunt? {
+  last = moves.last() else return begun(seed, record)
+  (try replayed(seed, record, moves[..moves.size - 1])).after(last)
+}
+
+// Whether its history leads to just this hunt, down to Loki's route and his luck.
+pub spec fn Hunt.is_resumable(self) -> Bool {
+  identical(replayed(@history.seed, @history.record, @history.moves), some(self))
+}
+
 // Returns the hunt that has this history, or none if one of its moves couldn't have been made.
 pub fn Hunt.resume(history: History) -> Hunt? {
-  var hunt = Hunt.begin(history.seed, history.record)
-  for move in history.moves {
-    if not move.is_allowed_in(hunt.chase) { return none }
-    hunt.play(move)
+  claim identical(result, replayed(history.seed, history.record, history.moves))
+  claim if result is some(hunt) { hunt.is_resumable() }
+
+  var hunt = try begun(history.seed, history.record)
+  for at, move in history.moves {
+    invariant identical(some(hunt), replayed(history.seed, history.record, history.moves[..at]))
+    invariant hunt.is_resumable()
+
+    hunt = try hunt.after(move)
   }
 
   hunt
+}
+
+// Returns the hunt after this move, or none if it isn't allowed.
+pub fn Hunt.after(take self, move: Move) -> Hunt? {
+  if not move.is_allowed_in(@chase) { return none }
+
+  var next = self
+  next.play(move)
+  next
+}
+
+pub proof fn stays_resumable(hunt: Hunt, move: Move) {
+  require hunt.is_resumable()
+
+  claim if hunt.after(move) is some(next) { next.is_resumable() }
 }
 
 pub fn Hunt.reach(self) -> Reach { @earlier_casts.size + 1 }

@@ -17,7 +17,7 @@ pub fn is_same(a: Hunt, b: Hunt) -> Bool {
     and a.earlier_casts == b.earlier_casts
     and a.casts_left == b.casts_left
     and a.record == b.record
-    and bytes.encode(a.history) == bytes.encode(b.history)
+    and a.history == b.history
     and a.rng.stand_in() == b.rng.stand_in()
 }
 

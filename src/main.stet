@@ -62,8 +62,14 @@ fn play_hunt(path: Path, seed: Int) -> u8 {
   with Saves = file { play(App.hunting(hunt)) }
 }
 
+fn read_options() -> Options { cli.read<Options>("salmon") }
+
 fn main() -> u8 {
-  options = cli.read<Options>("salmon") catch e { return cli.report(e) }
+  // Without --hunt, no file is touched.
+  claim never uses files except [play_hunt]
+  claim before play_hunt(_, _) { last read_options returned options and options.hunt }
+
+  options = read_options() catch e { return cli.report(e) }
   seed = options.seed else Random.below(Int.max_value())
   if not options.hunt { return play(App.new(seed)) }
   if options.save is some(file) { return play_hunt(file.path(), seed) }

@@ -1,6 +1,6 @@
 // Which of the two games is being played.
 import ./chase { Chase }
-import ./hunt { History, Hunt }
+import ./hunt { History, Hunt, is_no_worse, stays_resumable }
 import ./move { Move }
 import ./single { Single }
 
@@ -36,6 +36,9 @@ pub fn Mode.play(edit self, move: Move) {
 
   claim if succeeds { move.leads((old self).chase(), @chase()) } else { identical(self, old self) }
   claim (self is :single(_)) == ((old self) is :single(_))
+  claim if (old self) is :hunt(was) and self is :hunt(now) {
+    is_no_worse(now.record, was.record) and (now.is_resumable() or not was.is_resumable())
+  }
 
   // A single chase saves nothing. A hunt's move is made exactly when the hunt that follows is
   // saved.
@@ -52,8 +55,8 @@ pub fn Mode.play(edit self, move: Move) {
   match edit self {
     :single(single) => single.play(move)
     :hunt(hunt) => {
-      var next = hunt
-      next.play(move)
+      next = (copy hunt).after(move) else panic("the move is allowed")
+      proof if hunt.is_resumable() { stays_resumable(hunt, move) }
       if Saves.save(next.history) is not :saved { fail NotSaved {} }
       hunt = next
     }

@@ -16,6 +16,21 @@ pub fn open(name: Path, seed: Int) -> (SaveFile, Hunt) fails Problem | io.Error 
   // It only writes once it has the lock, and has found the file sound or missing.
   claim before write(_, _) { io.lock returned _ and last read_hunt returned _ }
 
+  // An unfinished hunt is resumed as it is. Otherwise the new one has the file's record, and is
+  // saved.
+  claim if succeeds {
+    result.1.is_resumable()
+      and last read_hunt returned found
+      and if found is some(kept) and not kept.is_over() {
+        identical(result.1, kept) and write never called
+      } else {
+        result.1.is_new()
+          and result.1.record == found?.record
+          and last write(_, history) returned _
+          and identical(history, result.1.history)
+      }
+  }
+
   // Every name for the file has to lead to the same lock.
   path = file_details.resolve_link(name)
 

@@ -13,6 +13,10 @@ test "after each move of a whole hunt and into the next, its bytes give the same
   }
 }
 
+test "any history reads back from Stet's format" (history: History) {
+  expect bytes.try_decode<History>(bytes.encode(history)) == history
+}
+
 test "the longest hunt fits" {
   moves = List.filled(90, Move.cast(spell("fish"))) + List.filled(4, Move.go_on)
   expect encode(History { ..seeded(1).history, moves }).size < max_bytes / 4
