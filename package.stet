@@ -6,3 +6,6 @@ limits src/main.stet
   // --save can name a file anywhere, and no narrower entry covers the FILE.lock beside it.
   may edit anything
   only src/save_file may use files, file_details.resolve_link
+
+limits test/run.stet
+  only test/run may use files

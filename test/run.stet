@@ -1,20 +1,20 @@
 // Types into the built program, PROGRAM, on a terminal of its own, and checks what it draws.
 import exec
-import net
+import io
 import settings
 import tasks
 import extra/tui
 
 // Plays the program's output on `screen`, which is a terminal emulator, until that shows `text`.
-fn wait_for(terminal: net.Conn, edit screen: tui.Pane, text: Str) {
+fn wait_for(child: exec.Child, edit screen: tui.Pane, text: Str) {
+  terminal = Exec.stream(child, :input) else panic("it has no terminal")
   while not screen.frame(0).text().contains(text) {
     output = tasks.limit_waits(10s, () => terminal.next()) catch _ { none }
     _ = screen.push(output else panic("it didn't show {text}, but {screen.frame(0).text()}"))
   }
 }
 
-fn main() {
-  program = settings.program("PROGRAM") else panic("PROGRAM isn't set")
+fn start(command: exec.Command) -> exec.Child {
   options = exec.Start {
     input: :terminal,
     output: :terminal,
@@ -23,26 +23,84 @@ fn main() {
     input_permit: exec.any_input(),
   }
 
-  :started(child) = exec.start(program, options) else panic("it didn't start")
+  :started(child) = exec.start(command, options) else panic("it didn't start")
+  child
+}
+
+fn press(child: exec.Child, keys: Str) {
   terminal = Exec.stream(child, :input) else panic("it has no terminal")
-  var screen = tui.Pane.new(80, 24, 0)
-  wait_for(terminal, edit screen, "Cast anywhere")
-  terminal.add("fish\r".bytes)
-  wait_for(terminal, edit screen, "FISH lands")
+  terminal.add(keys.bytes)
+}
 
-  // Nothing is one letter from lynx, so this chase is long and its hiding places stay many.
-  terminal.add("\t".bytes)
-  for batch in 1..=25 {
-    terminal.add("lynx\r".repeat(20).bytes)
-    wait_for(terminal, edit screen, "{1 + 20 * batch} #LYNX")
-  }
-
-  wait_for(terminal, edit screen, "hiding places ─")
-  terminal.add("\x1bgg".bytes)
-  wait_for(terminal, edit screen, "Loki's route")
-  terminal.add("\x1bq".bytes)
+fn expect_exit(child: exec.Child, code: Int) {
+  terminal = Exec.stream(child, :input) else panic("it has no terminal")
 
   // Read to the end, since it can't end while the terminal's buffer is full.
-  while tasks.limit_waits(10s, () => terminal.next()) is not none {}
-  if not exec.wait_for_end(child) is :exited(0) { panic("it didn't end cleanly") }
+  while (tasks.limit_waits(10s, () => terminal.next()) catch _ { none }) is not none {}
+  if not (exec.wait_for_end(child) is :exited(ended) and ended == code) {
+    panic("it didn't exit with {code}")
+  }
+}
+
+fn play_a_long_chase(program: exec.Command) {
+  child = start(program)
+  var screen = tui.Pane.new(80, 24, 0)
+  wait_for(child, edit screen, "Cast anywhere")
+  press(child, "fish\r")
+  wait_for(child, edit screen, "FISH lands")
+
+  // Nothing is one letter from lynx, so this chase is long and its hiding places stay many.
+  press(child, "\t")
+  for batch in 1..=25 {
+    press(child, "lynx\r".repeat(20))
+    wait_for(child, edit screen, "{1 + 20 * batch} #LYNX")
+  }
+
+  wait_for(child, edit screen, "hiding places ─")
+  press(child, "\x1bgg")
+  wait_for(child, edit screen, "Loki's route")
+  press(child, "\x1bq")
+  expect_exit(child, 0)
+}
+
+// With seed 0, these clear the first three reaches in 44 casts.
+const reaches = [
+  "were toad nuke glue aide vase jade jape nape tape cape gape gaze daze doze oozy",
+  "hued fern that lisp fife tune vase safe note nude duke",
+  "loll ooze mono putt gird dorm disc loam pond holy body monk joke host cast cost cyst",
+]
+
+// Spends all 90 casts that a hunt can have, and is killed before the last of them.
+fn play_the_longest_hunt(command: exec.Command) {
+  first = start(command)
+  var screen = tui.Pane.new(80, 24, 0)
+  wait_for(first, edit screen, "30 casts left")
+  for nets in reaches { press(first, nets.replace(" ", "\r") + "\r ") }
+  wait_for(first, edit screen, "The Falls")
+
+  rival = start(command)
+  expect_exit(rival, 1)
+
+  press(first, "lynx\r".repeat(45))
+  wait_for(first, edit screen, " 1 cast left")
+  _ = Exec.signal(first, :kill, false)
+  _ = exec.wait_for_end(first)
+
+  second = start(command)
+  screen = tui.Pane.new(80, 24, 0)
+  wait_for(second, edit screen, "45 #LYNX")
+  press(second, "lynx\r")
+  wait_for(second, edit screen, "Pool 16 + Reeds 11 + Rapids 17 + Falls 46 = 90 in all")
+  wait_for(second, edit screen, "record: 3 reaches in 44 casts")
+  press(second, "\x1bq")
+  expect_exit(second, 0)
+}
+
+fn main() {
+  program = settings.text("PROGRAM") else panic("PROGRAM isn't set")
+  play_a_long_chase("{program}")
+  io.with_temp_folder(folder => {
+    file: Path = "{folder}/hunt"
+    play_the_longest_hunt("{program} --hunt --seed 0 --save {exec.any_argument(file)}")
+  })
 }
