@@ -44,7 +44,7 @@ pub spec fn App.has_played(self, earlier: App, move: Move) -> Bool {
   if @refusal == :not_saved {
     @mode is :hunt(_) and @has_same_game(earlier)
   } else {
-    @refusal is none and move.leads(earlier.chase(), @chase())
+    @refusal is none and @mode.is_after(earlier.mode, move)
   }
 }
 

@@ -30,14 +30,21 @@ pub fn Mode.chase(self) -> read Chase {
   }
 }
 
+// Whether this is `earlier` after the move, with its best score or its record kept.
+pub spec fn Mode.is_after(self, earlier: Mode, move: Move) -> Bool {
+  move.leads(earlier.chase(), @chase()) and match earlier {
+    :single(was) => self is :single(now) and now.has_best_after(was)
+    :hunt(was) => self is :hunt(now) and is_no_worse(now.record, was.record)
+  }
+}
+
 // A hunt's move is tried on a copy, which only takes the hunt's place once it has been saved.
 pub fn Mode.play(edit self, move: Move) {
   require move.is_allowed_in(@chase())
 
-  claim if succeeds { move.leads((old self).chase(), @chase()) } else { identical(self, old self) }
-  claim (self is :single(_)) == ((old self) is :single(_))
-  claim if (old self) is :hunt(was) and self is :hunt(now) {
-    is_no_worse(now.record, was.record) and (now.is_resumable() or not was.is_resumable())
+  claim if succeeds { @is_after(old self, move) } else { identical(self, old self) }
+  claim if (old self) is :hunt(was) and was.is_resumable() {
+    self is :hunt(now) and now.is_resumable()
   }
 
   // A single chase saves nothing. A hunt's move is made exactly when the hunt that follows is

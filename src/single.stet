@@ -16,6 +16,15 @@ pub type Single {
   // It has the usual rules, and no limit on casts.
   claim @chase.rules is :usual and @chase.outcome is not :escaped
 
+// Whether the best score is right, one move after `earlier`. Only a win can improve it.
+pub spec fn Single.has_best_after(self, earlier: Single) -> Bool {
+  if @chase.outcome is :caught {
+    @best is some(best) and best == min(@chase.clues.size, earlier.best else @chase.clues.size)
+  } else {
+    @best == earlier.best
+  }
+}
+
 pub fn Single.new(seed: Int) -> Single {
   claim result.chase.began_in_open_water()
 
@@ -26,14 +35,7 @@ pub fn Single.new(seed: Int) -> Single {
 pub fn Single.play(edit self, move: Move) {
   require move.is_allowed_in(@chase)
 
-  claim move.leads(old @chase, @chase)
-
-  // Only a win can improve the best score.
-  claim if @chase.outcome is :caught {
-    @best is some(best) and best == min(@chase.clues.size, (old @best) else @chase.clues.size)
-  } else {
-    @best == old @best
-  }
+  claim move.leads(old @chase, @chase) and @has_best_after(old self)
 
   match move {
     :cast(net) => @chase.cast(net, edit @rng) catch _ { panic("an allowed cast is in the river") }
