@@ -1,7 +1,7 @@
 # Notes
 
 ## Open questions about the spec
-None.
+- Should a hunt that was saved unfinished before the forty words were added get them? The ticket wants them in hunts, but they'd change Loki's later choices, against rule 10. So that hunt keeps the old 2,102 words to its end, in every reach, and refuses the forty. The next hunt has all 2,142.
 
 ## Rules that must always hold
 1. Loki is always at a word in the built-in list, and each move changes exactly one letter.
@@ -10,7 +10,7 @@ None.
 4. I catch him exactly when he has nowhere to go.
 5. The route that I see at the end is the one that he swam. It's never rewritten, and I can't see it sooner: until then, the screen tells me nothing about him that the clues don't.
 6. The list of hiding places always includes the true one, and he could be at each of them, given all the rules, which in a hunt are that reach's, and what I've been told. It depends on nothing else.
-7. A mistyped word costs me nothing, whatever its length, and any word in the list is cast as I typed it.
+7. A mistyped word costs me nothing, whatever its length, and any word in the chase's list is cast as I typed it.
 8. Scrolling a panel skips none of it, however short the window is.
 9. A chase under way is given up, or quit from the menu, only when I've been asked and have confirmed it.
 10. Stopping and resuming changes nothing: a hunt goes on exactly as it would have, Loki's later choices included.
@@ -18,6 +18,7 @@ None.
 12. The record never gets worse.
 13. Each cast, giving up and each new chase of a hunt is saved before I see its result. If the save fails, the hunt is as it was.
 14. A file that isn't a sound saved hunt, or that another hunt is using, is left as it was. Without `--hunt`, no file is touched.
+15. No word ever leaves the river, and no word is in it twice.
 
 ## Other rules that a player would notice
 - A turn goes in this order: the new net lands and the oldest is lifted, its distance from Loki is told, and then he moves.
@@ -34,6 +35,7 @@ None.
 - Between two reaches, the screen names the one that was just cleared. No chase is under way, so there's nothing to give up, and one Q in the menu quits.
 - A reach that I gave up before casting is listed at the end with 0 casts.
 - The hunt that Space begins takes its seed from Loki's luck in the last one. `--seed` only sets a hunt that's begun as the program starts.
+- A hunt keeps the word list that it began with, even if I haven't cast in it yet. Every new hunt and single chase has the whole list.
 - A won or lost hunt isn't shown again at the next start. Only its record is kept.
 - An empty file isn't a sound saved hunt. The save file's folder has to exist already.
 - A hunt marks its file as in use by a lock on an empty file beside it, with `.lock` added to the name, which stays there. A symbolic link counts as the file that it leads to.
