@@ -3,7 +3,6 @@ import ./chase { Chase }
 import ./hunt { Hunt }
 import ./mode { Mode, Saves }
 import ./move { Move }
-import ./river
 import ./single { Single }
 import ./word { Word }
 
@@ -51,7 +50,7 @@ pub spec fn App.has_played(self, earlier: App, move: Move) -> Bool {
 // Whether this is `earlier` after Enter. If what was typed is in the list, that very word has been
 // played. Anything else has been refused, at no cost.
 pub spec fn App.has_entered_word(self, earlier: App) -> Bool {
-  if river.built_in.first_where(net => net.is_spelled(earlier.typed)) is some(net) {
+  if earlier.chase().words.first_where(net => net.is_spelled(earlier.typed)) is some(net) {
     @typed.is_empty() and @has_played(earlier, :cast(net))
   } else {
     @refusal is not none and @has_same_game(earlier)

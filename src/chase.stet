@@ -4,7 +4,7 @@ part chase_proofs
 import random { Rng }
 import ./hiding
 import ./loki
-import ./river
+import ./river { Edition }
 import ./rules { Rules, frightens, standing }
 import ./word { Position, Word, letters_apart }
 
@@ -105,22 +105,23 @@ pub fn Chase.new(
 
 // Whether he started at a word with more than five neighbors, and might have started at any such.
 pub spec fn Chase.began_in_open_water(self) -> Bool {
-  river.way_count(river.built_in, @route[0], []) > 5 and every place in river.built_in {
-    @starts.has(place) == (river.way_count(river.built_in, place, []) > 5)
+  river.way_count(@words, @route[0], []) > 5 and every place in @words {
+    @starts.has(place) == (river.way_count(@words, place, []) > 5)
   }
 }
 
 // Starts a chase in the built-in river, at a word with more ways out than there are nets.
-pub fn Chase.begin(edit rng: Rng, rules: Rules = :usual) -> Chase {
-  claim result.words[..] == river.built_in
+pub fn Chase.begin(edit rng: Rng, rules: Rules = :usual, edition: Edition = river.latest) -> Chase {
+  claim result.words[..] == river.built_in(edition).words
     and result.outcome is :under_way
     and result.clues.is_empty()
   claim result.began_in_open_water() and result.rules == rules
 
+  water = river.built_in(edition)
   loop {
-    start = rng.choice(river.built_in) else panic("the built-in list has words")
-    if river.open_water.places.has(start) {
-      return Chase.new(Frozen.of(river.built_in), Frozen.of(river.open_water.places), start, rules)
+    start = rng.choice(water.words) else panic("the built-in list has words")
+    if water.open_water.has(start) {
+      return Chase.new(Frozen.of(water.words), Frozen.of(water.open_water), start, rules)
     }
   }
 }

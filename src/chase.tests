@@ -114,9 +114,9 @@ test "the hiding places are just the ends of the routes that fit" (seed: u8, cas
 
 test "one clue leaves different hiding places in each reach" {
   (net, distance, counts) = each(("fish", 2, [12, 94, 109, 109]), ("mops", 1, [5, 5, 5, 52]))
-  near = hiding.at_distance(river.open_water.places, spell(net), distance)
+  near = hiding.at_distance(river.built_in().open_water, spell(net), distance)
   for at, rules in [Rules.pool, Rules.reeds, Rules.rapids, Rules.falls] {
-    places = hiding.after_move(rules, river.built_in, near, spell_all(net), distance, 0)
+    places = hiding.after_move(rules, river.built_in().words, near, spell_all(net), distance, 0)
     expect places.size == counts[at]
   }
 }
@@ -124,7 +124,7 @@ test "one clue leaves different hiding places in each reach" {
 test "Loki starts in open water" (seed: Int) {
   var rng = random.new(seed)
   chase = Chase.begin(edit rng)
-  expect river.built_in.count(other => differences(chase.route[0], other).size == 1) > 5
+  expect river.built_in().words.count(other => differences(chase.route[0], other).size == 1) > 5
 }
 
 // These were recorded from an earlier version. They have wandering, bolts and a win.

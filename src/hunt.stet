@@ -3,7 +3,7 @@ import bytes { Bytes }
 import random { Rng }
 import ./chase { Chase }
 import ./move { Move }
-import ./river
+import ./river { Edition }
 import ./rules { Rules }
 
 pub const reach_count = 4
@@ -30,9 +30,16 @@ fn Score.beats(self, record: Score?) -> Bool {
   @reaches > other.reaches or (@reaches == other.reaches and @casts < other.casts)
 }
 
-// All that's needed to play a hunt again: its seed, the record as it began, and every move
-// since. This is what's saved, so a file can't hold a state that the rules don't lead to.
-pub data History { seed: Int, record: Score?, moves: List<Move> = [] }
+// All that's needed to play a hunt again: its seed, its word list, the record as it began, and
+// every move since. This is what's saved, so a file can't hold a state that the rules don't lead
+// to.
+pub data History {
+  seed: Int,
+  record: Score?,
+  moves: List<Move> = [],
+  // A file that names no edition was saved when there was only one.
+  edition: Edition = :first,
+}
 
 pub History is Bytes { is_saved = true }
 
@@ -48,10 +55,10 @@ pub type Hunt {
   pub readonly history: History,
   rng: Rng,
 }
-  // Each reach has its own rules, in the built-in list.
+  // Each reach has its own rules, in the list that the hunt began with.
   claim @earlier_casts.size < 4
     and @chase.rules == [Rules.pool, Rules.reeds, Rules.rapids, Rules.falls][@earlier_casts.size]
-  claim @chase.words[..] == river.built_in
+  claim @chase.words[..] == river.built_in(@history.edition).words
 
   // The casts left are 30, plus 20 for each of the first three reaches cleared, less every cast.
   claim @casts_left
@@ -74,41 +81,52 @@ pub spec fn is_no_worse(now: Score?, earlier: Score?) -> Bool {
     and (score.reaches > was.reaches or score.casts <= was.casts)
 }
 
-// Whether nothing has been done in this hunt yet.
-pub spec fn Hunt.is_new(self) -> Bool {
-  @earlier_casts.is_empty() and @casts_left == 30 and Move.go_on.leads(@chase, @chase)
+// Whether nothing has been done in this hunt yet, and it has this edition's words.
+pub spec fn Hunt.is_new(self, edition: Edition) -> Bool {
+  @history.edition == edition
+    and @earlier_casts.is_empty()
+    and @casts_left == 30
+    and Move.go_on.leads(@chase, @chase)
 }
 
-pub fn Hunt.begin(seed: Int, record: Score?) -> Hunt {
-  claim result.is_new() and result.record == record
-  claim identical(result.history, History { seed, record })
+pub fn Hunt.begin(seed: Int, record: Score?, edition: Edition) -> Hunt {
+  claim result.is_new(edition) and result.record == record
+  claim identical(result.history, History { seed, record, edition })
 
   var rng = random.new(seed)
-  Hunt { chase: Chase.begin(edit rng, rules_in(1)), record, history: History { seed, record }, rng }
+  Hunt {
+    chase: Chase.begin(edit rng, rules_in(1), edition),
+    record,
+    history: History { seed, record, edition },
+    rng,
+  }
 }
 
 // Drawing a start isn't proved to end, so a spec function can only call it for an optional.
-fn begun(seed: Int, record: Score?) -> Hunt? { Hunt.begin(seed, record) }
+fn begun(seed: Int, record: Score?, edition: Edition) -> Hunt? { Hunt.begin(seed, record, edition) }
 
 // The hunt that these moves lead to, or none if one of them couldn't have been made.
-spec fn replayed(seed: Int, record: Score?, moves: [Move]) -> Hunt? {
-  last = moves.last() else return begun(seed, record)
-  (try replayed(seed, record, moves[..moves.size - 1])).after(last)
+spec fn replayed(seed: Int, record: Score?, edition: Edition, moves: [Move]) -> Hunt? {
+  last = moves.last() else return begun(seed, record, edition)
+  (try replayed(seed, record, edition, moves[..moves.size - 1])).after(last)
 }
 
 // Whether its history leads to just this hunt, down to Loki's route and his luck.
 pub spec fn Hunt.is_resumable(self) -> Bool {
-  identical(replayed(@history.seed, @history.record, @history.moves), some(self))
+  identical(replayed(@history.seed, @history.record, @history.edition, @history.moves), some(self))
 }
 
 // Returns the hunt that has this history, or none if one of its moves couldn't have been made.
 pub fn Hunt.resume(history: History) -> Hunt? {
-  claim identical(result, replayed(history.seed, history.record, history.moves))
+  claim identical(result, replayed(history.seed, history.record, history.edition, history.moves))
   claim if result is some(hunt) { hunt.is_resumable() }
 
-  var hunt = try begun(history.seed, history.record)
+  var hunt = try begun(history.seed, history.record, history.edition)
   for at, move in history.moves {
-    invariant identical(some(hunt), replayed(history.seed, history.record, history.moves[..at]))
+    invariant identical(
+      some(hunt),
+      replayed(history.seed, history.record, history.edition, history.moves[..at]),
+    )
     invariant hunt.is_resumable()
 
     hunt = try hunt.after(move)
@@ -155,13 +173,14 @@ pub fn Hunt.play(edit self, move: Move) {
   claim move.leads(was.chase, @chase)
 
   // Only a catch in the first three reaches leads on to the next. Any other end leads to a new
-  // hunt.
+  // hunt, and only that changes the word list.
   claim if move is not :go_on {
-    @earlier_casts == was.earlier_casts
+    @earlier_casts == was.earlier_casts and @history.edition == was.history.edition
   } else if was.chase.outcome is :caught and was.earlier_casts.size < 3 {
     @earlier_casts == was.earlier_casts + [was.chase.clues.size]
+      and @history.edition == was.history.edition
   } else {
-    @is_new()
+    @is_new(river.latest)
   }
 
   // Only a catch changes the record, which is then the better of this hunt's score and the old one.
@@ -196,11 +215,11 @@ pub fn Hunt.play(edit self, move: Move) {
     }
 
     :give_up => @chase.give_up()
-    :go_on if @is_over() => self = Hunt.begin(@rng.below(Int.max_value()), @record)
+    :go_on if @is_over() => self = Hunt.begin(@rng.below(Int.max_value()), @record, river.latest)
     :go_on => {
       next = @reach() + 1
       @earlier_casts.push(@chase.clues.size)
-      @chase = Chase.begin(edit @rng, rules_in(next))
+      @chase = Chase.begin(edit @rng, rules_in(next), @history.edition)
     }
   }
 }

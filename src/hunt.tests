@@ -9,7 +9,7 @@ pub fn after_casts(take hunt: Hunt, nets: Str) -> Hunt {
   hunt
 }
 
-pub fn seeded(seed: Int, record: Score? = none) -> Hunt { Hunt.begin(seed, record) }
+pub fn seeded(seed: Int, record: Score? = none) -> Hunt { Hunt.begin(seed, record, river.latest) }
 
 // This includes Loki's route and his luck, so such hunts go on alike.
 pub fn is_same(a: Hunt, b: Hunt) -> Bool {

@@ -55,7 +55,7 @@ test "in the Reeds, he gets as far from the newest net as he can, unless it frig
 }
 
 test "in the Reeds, CART sends him from COLD to any word that's four letters from it" {
-  ways = moves(:reeds, river.built_in, spell("cold"), spell_all("cart"), 3)
+  ways = moves(:reeds, river.built_in().words, spell("cold"), spell_all("cart"), 3)
   expect ways == spell_all("bold fold gold hold mold sold told")
 }
 

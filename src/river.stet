@@ -2,20 +2,35 @@
 import ./rules { Rules }
 import ./word { Word, letters_apart }
 
+// A version of the word list. A saved hunt is played again in the one that it began in, so none can
+// ever change.
+pub type Edition = first
+
+// Every single chase and new hunt is in this one.
+pub const latest = Edition.first
+
 const word_file: [u8] = embed "words.txt"
 
-pub const built_in: List<Word> = parse(word_file)
-
-// The words that Loki can start at. Each has more ways out than there are nets.
-pub const open_water = find_open_water()
+const first_river = River.new(parse(word_file))
 
 // A proof only knows a large constant by its type, so the rule is stated here.
-pub type OpenWater { pub readonly places: List<Word> }
-  claim every place in built_in { @places.has(place) == (way_count(built_in, place, []) > 5) }
+pub type River {
+  pub readonly words: List<Word>,
+  // The words that Loki can start at. Each has more ways out than there are nets.
+  pub readonly open_water: List<Word>,
+}
+  claim every place in @words { @open_water.has(place) == (way_count(@words, place, []) > 5) }
 
-fn find_open_water() -> OpenWater {
+fn River.new(take words: List<Word>) -> River {
   most_nets = Rules.usual.net_count
-  OpenWater { places: built_in.filter(place => ways_out(built_in, place, []).size > most_nets) }
+  open_water = words.filter(place => ways_out(words, place, []).size > most_nets)
+  River { words, open_water }
+}
+
+pub fn built_in(edition: Edition = latest) -> read River {
+  match edition {
+    :first => first_river
+  }
 }
 
 // The built-in list is parsed during the build, so a misspelled entry stops that.

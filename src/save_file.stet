@@ -3,6 +3,7 @@ import file_details
 import io
 import ./hunt { History, Hunt }
 import ./mode { Saves }
+import ./river
 import ./saved_hunt
 
 pub type Problem = not_a_hunt | in_use
@@ -24,7 +25,7 @@ pub fn open(name: Path, seed: Int) -> (SaveFile, Hunt) fails Problem | io.Error 
       and if found is some(kept) and not kept.is_over() {
         identical(result.1, kept) and write never called
       } else {
-        result.1.is_new()
+        result.1.is_new(river.latest)
           and result.1.record == found?.record
           and last write(_, history) returned _
           and identical(history, result.1.history)
@@ -43,7 +44,7 @@ pub fn open(name: Path, seed: Int) -> (SaveFile, Hunt) fails Problem | io.Error 
   found = read_hunt(path)
   if found is some(unfinished) and not unfinished.is_over() { return (file, unfinished) }
 
-  fresh = Hunt.begin(seed, found?.record)
+  fresh = Hunt.begin(seed, found?.record, river.latest)
   write(path, fresh.history)
   (file, fresh)
 }

@@ -10,8 +10,8 @@ pub type Single {
   pub readonly best: Size? = none,
   rng: Rng,
 }
-  // Every chase that's played is in the built-in list.
-  claim @chase.words[..] == river.built_in
+  // Every chase that's played is in the latest list.
+  claim @chase.words[..] == river.built_in().words
 
   // It has the usual rules, and no limit on casts.
   claim @chase.rules is :usual and @chase.outcome is not :escaped

@@ -6,7 +6,6 @@ import ./cast_log
 import ./chase { Chase, Clue }
 import ./hunt_text
 import ./look { capitals, casts, run }
-import ./river
 import ./rules { Rules }
 import ./scene
 import ./side_panel
@@ -306,7 +305,7 @@ fn key_help(state: App) -> List<Run> {
 // it, unless a hunt can't be saved.
 pub fn casts_what_is_typed(edit state: App, net: Word) -> ProofOnly<Bool> {
   require state.chase().outcome is :under_way and state.menu is :closed and state.typed.is_empty()
-  require river.built_in.has(net)
+  require state.chase().words.has(net)
 
   claim result
 
@@ -324,7 +323,7 @@ pub fn casts_what_is_typed(edit state: App, net: Word) -> ProofOnly<Bool> {
 pub fn refuses_what_is_mistyped(edit state: App, letters: [u8]) {
   require state.chase().outcome is :under_way and state.menu is :closed and state.typed.is_empty()
   require every letter in letters { letter is 'a'..='z' | 'A'..='Z' }
-  proved require every net in river.built_in {
+  proved require every net in state.chase().words {
     not net.is_spelled(letters.map(letter => letter.lower_ascii()))
   }
 
