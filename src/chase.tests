@@ -113,7 +113,7 @@ test "the hiding places are just the ends of the routes that fit" (seed: u8, cas
 }
 
 test "one clue leaves different hiding places in each reach" {
-  (net, distance, counts) = each(("fish", 2, [12, 94, 109, 109]), ("mops", 1, [5, 5, 5, 52]))
+  (net, distance, counts) = each(("fish", 2, [10, 97, 112, 112]), ("mops", 1, [5, 5, 5, 52]))
   near = hiding.at_distance(river.built_in().open_water, spell(net), distance)
   for at, rules in [Rules.pool, Rules.reeds, Rules.rapids, Rules.falls] {
     places = hiding.after_move(rules, river.built_in().words, near, spell_all(net), distance, 0)
@@ -128,7 +128,7 @@ test "Loki starts in open water" (seed: Int) {
 }
 
 // These were recorded from an earlier version. They have wandering, bolts and a win.
-test "a seed and its casts keep giving the same route" {
+test "a seed and its casts keep giving the same route in the first edition" {
   (seed, nets, route) = each(
     (
       42,
@@ -147,7 +147,7 @@ test "a seed and its casts keep giving the same route" {
     ),
   )
   var rng = random.new(seed)
-  var chase = Chase.begin(edit rng)
+  var chase = Chase.begin(edit rng, edition: :first)
   for net in spell_all(nets) { chase.cast(net, edit rng) }
   expect chase.revealed_route() == spell_all(route)
 }

@@ -4,7 +4,7 @@ import extra/term_ui as ui
 import extra/tui { Frame }
 import ./app { App, resumed }
 import ./chase { Chase }
-import ./helpers { sensible_net }
+import ./helpers { from_maps, sensible_net }
 import ./hunt { History, Hunt, seeded }
 import ./look { capitals }
 import ./mode { Saves }
@@ -35,7 +35,7 @@ pub fn Game.new(size: (Int, Int) = (80, 24), seed: Int = 5) -> Game {
   Game { state: App.new(seed), session: ui.Session.new(size) }
 }
 
-pub fn Game.hunting(size: (Int, Int) = (80, 24), seed: Int = 1) -> Game {
+pub fn Game.hunting(size: (Int, Int) = (80, 24), seed: Int = from_maps) -> Game {
   Game { state: App.hunting(seeded(seed)), session: ui.Session.new(size) }
 }
 

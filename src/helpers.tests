@@ -5,6 +5,10 @@ import ./river
 import ./rules { Rules }
 import ./word { Word }
 
+// These seeds start Loki at MAPS and at FELL, with the luck that earlier tickets' cases need.
+pub const from_maps = 293_771
+pub const from_fell = 929_041_741
+
 pub fn spell(text: Str) -> Word { Word.parse(text) else panic("that isn't four letters") }
 
 pub fn spell_all(text: Str) -> List<Word> { text.words().map(entry => spell(entry)) }

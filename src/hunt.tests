@@ -1,7 +1,7 @@
-import ./helpers { sensible_net, spell, spell_all }
+import ./helpers { from_maps, sensible_net, spell, spell_all }
 import ./single { Single }
 
-// With seed 1, these catch him in the Pool.
+// If he starts at MAPS, these catch him in the Pool.
 pub const five_casts = "zaps amps gala bell gels"
 
 pub fn after_casts(take hunt: Hunt, nets: Str) -> Hunt {
@@ -46,18 +46,18 @@ test "he starts the Pool where he starts the seed's single chase" (seed: Int) {
 }
 
 test "a catch adds twenty casts and sets the record, and the next reach starts afresh" {
-  var hunt = after_casts(seeded(1), five_casts)
+  var hunt = after_casts(seeded(from_maps), five_casts)
   expect hunt.chase.revealed_route() == spell_all("maps gaps gals gels eels")
   expect hunt.stage() is :between_reaches and hunt.casts_left == 45
   expect hunt.record == Score { reaches: 1, casts: 5 }
 
   hunt.play(:go_on)
   expect hunt.reach() == 2 and hunt.chase.rules is :reeds and hunt.casts_left == 45
-  expect hunt.chase.clues.is_empty() and hunt.chase.hiding_places.size == 1355
+  expect hunt.chase.clues.is_empty() and hunt.chase.hiding_places.size == 1384
 }
 
 test "if the last cast misses, he moves as usual and the hunt is lost" {
-  var hunt = after_casts(seeded(1), "zaps amps gala" + " bell".repeat(26))
+  var hunt = after_casts(seeded(from_maps), "zaps amps gala" + " bell".repeat(26))
   expect hunt.stage() is :chasing and hunt.casts_left == 1
 
   hunt.play(:cast(spell("bell")))
@@ -71,7 +71,7 @@ test "if the last cast misses, he moves as usual and the hunt is lost" {
 }
 
 test "a catch with the last cast counts, and later casts don't count against the record" {
-  var hunt = after_casts(seeded(1), "amps zips gala ails" + " bell".repeat(25) + " gels")
+  var hunt = after_casts(seeded(from_maps), "amps zips gala ails" + " bell".repeat(25) + " gels")
   expect hunt.casts_left == 20 and hunt.record == Score { reaches: 1, casts: 30 }
 
   for move in [Move.go_on, :cast(spell("fish")), :give_up] { hunt.play(move) }
@@ -84,7 +84,7 @@ test "a catch with the last cast counts, and later casts don't count against the
 
 test "the record goes by the most reaches, and then by the fewest casts" {
   (before, after) = each(((1, 6), (1, 5)), ((1, 5), (1, 5)), ((1, 4), (1, 4)), ((2, 50), (2, 50)))
-  hunt = after_casts(seeded(1, Score { reaches: before.0, casts: before.1 }), five_casts)
+  hunt = after_casts(seeded(from_maps, Score { reaches: before.0, casts: before.1 }), five_casts)
   expect hunt.record == Score { reaches: after.0, casts: after.1 }
 }
 

@@ -22,8 +22,10 @@ test "the Pool is cleared in five casts, and Space starts the Reeds" {
   expect refused.contains("QZXJ isn't in this river") and refused.contains("30 casts left")
 
   first = game.press("ZAPS\r")
-  expect first.contains("29 casts left") and first.contains(" 2 hiding places ")
-  expect first.contains("│ GAPS ") and first.contains("│ YIPS ")
+  expect first.contains("29 casts left") and first.contains(" 1 hiding place ")
+
+  // From ZIPS he would have bolted to ZITS, which changes another letter.
+  expect first.contains("│ GAPS ") and not first.contains("│ YIPS ")
 
   second = game.press("AMPS\r")
   expect second.contains("AMPS lands 2 letters away. He bolts in fright")
@@ -36,7 +38,7 @@ test "the Pool is cleared in five casts, and Space starts the Reeds" {
 
   reeds = game.press(" ")
   expect title(reeds) == "The Reeds, reach 2 of 4 45 casts left record: 1 reach in 5 casts"
-  expect reeds.contains(" 1,355 hiding places ")
+  expect reeds.contains(" 1,384 hiding places ")
     and not reeds.contains("╳")
     and not reeds.contains("#")
 }

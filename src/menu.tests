@@ -1,12 +1,13 @@
 // A chase isn't given up or quit by a slip of the fingers.
 import ./game { Game, down, escape, page_down, page_up, up }
+import ./helpers { from_maps }
 
 // A terminal sends Alt with a key as Esc and then that key.
 const alt_backspace = "\x1b\x7f"
 const alt_g = "\x1bg"
 
 test "Alt-Backspace and Alt-G don't end the chase" {
-  var game = Game.new(seed: 1)
+  var game = Game.new(seed: from_maps)
   dragged = game.press("FISH\r{alt_backspace}DRAG\r")
   expect game.state.chase().outcome is :under_way
   expect dragged.contains("2 #DRAG") and dragged.contains("Cast a net at  _ _ _ _")
@@ -14,7 +15,7 @@ test "Alt-Backspace and Alt-G don't end the chase" {
 }
 
 test "giving up takes a second G, and then one Q quits" {
-  var game = Game.new(seed: 1)
+  var game = Game.new(seed: from_maps)
   chasing = game.press("FISH\rPIKE\r")
   asked = game.press("{escape}G")
   expect game.state.chase().outcome is :under_way
@@ -27,7 +28,7 @@ test "giving up takes a second G, and then one Q quits" {
 }
 
 test "quitting a chase that's under way takes a second Q" {
-  var game = Game.new(seed: 1)
+  var game = Game.new(seed: from_maps)
   asked = game.press("FISH\r{escape}Q")
   expect not game.session.has_quit()
   expect asked.contains("Quit?") and asked.contains("Press Q again to quit.")

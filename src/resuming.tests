@@ -5,6 +5,7 @@ import server/scenarios {
   write_file,
 }
 import ./game { Game }
+import ./helpers { from_maps }
 import ./hunting { first_catch, last_cast_catch }
 import ./main
 
@@ -31,7 +32,7 @@ fn press(app: HostProcess, keys: Str, expected: Str) -> Text {
   screen(app)
 }
 
-fn start(arguments: Str = "--hunt --seed 1 --save hunt") -> HostProcess {
+fn start(arguments: Str = "--hunt --seed {from_maps} --save hunt") -> HostProcess {
   app = start_command(arguments, has_terminal: true)
   _ = press(app, "", "Esc menu")
   app
@@ -104,7 +105,7 @@ test "after a hunt that was lost, a new one begins and the record is kept" with 
 
 test "a new hunt is saved before it's shown, in the home folder" with scenarios {
   on_a_machine(() => {
-    kill(start("--hunt --seed 1"))
+    kill(start("--hunt --seed {from_maps}"))
     expect read_file_bytes("home/.salmon-hunt") is not none
 
     second = start("--hunt --seed 9")

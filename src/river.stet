@@ -4,14 +4,16 @@ import ./word { Word, letters_apart }
 
 // A version of the word list. A saved hunt is played again in the one that it began in, so none can
 // ever change.
-pub type Edition = first
+pub type Edition = first | second
 
 // Every single chase and new hunt is in this one.
-pub const latest = Edition.first
+pub const latest = Edition.second
 
 const word_file: [u8] = embed "words.txt"
+const more_word_file: [u8] = embed "more_words.txt"
 
 const first_river = River.new(parse(word_file))
+const second_river = River.new(parse(word_file) + parse(more_word_file))
 
 // A proof only knows a large constant by its type, so the rule is stated here.
 pub type River {
@@ -22,6 +24,7 @@ pub type River {
   claim every place in @words { @open_water.has(place) == (way_count(@words, place, []) > 5) }
 
 fn River.new(take words: List<Word>) -> River {
+  words.sort_by(place => place.text())
   most_nets = Rules.usual.net_count
   open_water = words.filter(place => ways_out(words, place, []).size > most_nets)
   River { words, open_water }
@@ -30,6 +33,7 @@ fn River.new(take words: List<Word>) -> River {
 pub fn built_in(edition: Edition = latest) -> read River {
   match edition {
     :first => first_river
+    :second => second_river
   }
 }
 

@@ -1,5 +1,5 @@
 import codec
-import ./helpers { spell, spell_all }
+import ./helpers { from_maps, spell, spell_all }
 import ./hunt { Score, after_casts, five_casts, is_same, seeded, sensible_moves }
 import ./move { Move }
 
@@ -23,7 +23,7 @@ test "the longest hunt fits" {
 }
 
 test "bytes that are cut short, added to or damaged aren't a hunt" {
-  whole = encode(after_casts(seeded(1), five_casts).history)
+  whole = encode(after_casts(seeded(from_maps), five_casts).history)
   expect decode("hello") is none and decode(whole + [0]) is none
   for at in 0..whole.size {
     var damaged = copy whole

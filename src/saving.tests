@@ -12,7 +12,8 @@ test "a cast that can't be saved gives no clue, and can be made again" {
   game.saves.is_broken = true
   refused = game.press("AMPS\r")
   expect refused.contains(not_saved) and refused.contains("29 casts left")
-  expect not refused.contains("AMPS") and refused.contains(" 2 hiding places ")
+  expect not refused.contains("AMPS") and refused.contains(" 1 hiding place ")
+  expect refused.contains("│ GAPS ")
 
   game.saves.is_broken = false
   expect game.press("AMPS\r") == untroubled.press("\tZAPS\rAMPS\r")

@@ -1,5 +1,6 @@
 // A short window hides nothing: scrolling through a panel shows all that a tall window does.
 import ./game { Game, down, page_down, page_up, up }
+import ./helpers { from_fell }
 
 // Returns the words inside the first panel on the screen (0) or the second (1).
 fn panel_words(screen: Str, panel: Size) -> List<Text> {
@@ -39,13 +40,13 @@ fn scroll_through(edit game: Game, panel: Size, key: Str) -> Set<Text> {
 
 // Returns a game after these keys, and the words that its panel has in a window with room for all.
 fn shrunk(keys: Str, panel: Size, size: (Int, Int)) -> (Game, Set<Text>) {
-  var game = Game.new((size.0, 120), seed: 215)
+  var game = Game.new((size.0, 120), seed: from_fell)
   whole = Set.of(panel_words(game.press(keys), panel))
   game.session.resize(size)
   (game, whole)
 }
 
-// With seed 215, the first of these leaves a packed list of hiding places, and the second a short
+// With that seed, the first of these leaves a packed list of hiding places, and the second a short
 // one that has their ways out.
 const early_casts = "ills\regos\ryurt\rneap\r"
 const close_casts = "{early_casts}seed\r"

@@ -50,10 +50,10 @@ test "at each turn of a chase, the screens would be the same if he were somewher
   set_time_limit(120s)
   (seed, size, rules) = each(
     (1, (80, 24), Rules.usual),
-    (2, (160, 70), Rules.usual),
+    (9, (160, 70), Rules.usual),
     (3, (44, 20), Rules.usual),
     (4, (80, 24), Rules.pool),
-    (5, (80, 24), Rules.reeds),
+    (10, (80, 24), Rules.reeds),
     (8, (80, 24), Rules.rapids),
     (7, (80, 24), Rules.falls),
   )

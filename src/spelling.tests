@@ -1,5 +1,6 @@
 // A slip of the fingers at the prompt costs nothing.
 import ./game { Game }
+import ./helpers { from_maps }
 
 const empty_prompt = "Cast a net at  _ _ _ _"
 const wrong_length = "A net needs four letters. Loki hasn't moved."
@@ -10,7 +11,7 @@ fn expect_bold_was_first(screen: Str) {
 }
 
 test "a word with a fifth letter is shown, and then refused" {
-  var game = Game.new(seed: 1)
+  var game = Game.new(seed: from_maps)
   typed = game.press("BOLLD")
   refused = game.press("\r")
   expect game.state.chase().clues.is_empty()
@@ -20,7 +21,7 @@ test "a word with a fifth letter is shown, and then refused" {
 }
 
 test "a fifth letter can be erased, and twenty letters cast nothing" {
-  var game = Game.new(seed: 1)
+  var game = Game.new(seed: from_maps)
   expect_bold_was_first(game.press("BOLDS\x7f\r"))
   screen = game.press("FISHabcdefghijklmnop\r")
   expect game.state.chase().clues.size == 1
@@ -34,7 +35,7 @@ test "the prompt shows twelve letters, and ignores any more" {
 }
 
 test "a word that's too short stays at the prompt" {
-  var game = Game.new(seed: 1)
+  var game = Game.new(seed: from_maps)
   screen = game.press("bol\r")
   expect screen.contains("Cast a net at  B O L _") and screen.contains(wrong_length)
   expect_bold_was_first(game.press("d\r"))

@@ -3,11 +3,14 @@
 import random
 import extra/tui { Frame }
 import ./game { Game, escape }
-import ./helpers { plain_text, sensible_net }
+import ./helpers { from_fell, from_maps, plain_text, sensible_net }
 import ./rules { Rules }
 
 const word_file: [u8] = embed "words.txt"
-const all_words: List<Text> = word_file.words().map(entry => entry.utf8_lossy().upper_ascii())
+const more_word_file: [u8] = embed "more_words.txt"
+
+const all_words: List<Text> =
+  (word_file + more_word_file).words().map(entry => entry.utf8_lossy().upper_ascii()).sorted()
 
 const ordinals = ["1st", "2nd", "3rd", "4th"]
 
@@ -197,7 +200,7 @@ test "every screen lists just the words where he could be" {
 const casts_to_reef = "ILLS\rEGOS\rYURT\rNEAP\rJAPE\rBLAB\rREEF\r"
 
 test "a frightened Loki takes HEEL, with 6 ways out, over REEL, with 7" {
-  var game = Game.new(seed: 215)
+  var game = Game.new(seed: from_fell)
   screen = game.press("\t{casts_to_reef}BEEF\rBEEN\rKEEN\rKEEL\r")
   expect screen.contains("HEEL  6 ")
   _ = game.press("{escape}gg")
@@ -205,21 +208,21 @@ test "a frightened Loki takes HEEL, with 6 ways out, over REEL, with 7" {
 }
 
 test "the list leaves out the words that a frightened Loki would pass over" {
-  var game = Game.new((200, 120), seed: 215)
+  var game = Game.new((200, 120), seed: from_fell)
   expect listed_places(game.frame_after("\t{casts_to_reef}BEEF\r")).0 == ["BEEN"]
   expect listed_places(game.frame_after("BEEN\rKEEN\rKEEL\r")).0 == ["HEEL"]
 }
 
 test "the list allows for his start in open water" {
-  var game = Game.new((200, 120), seed: 1)
-  expect game.press("\t").contains(" 1,355 hiding places ")
-  expect game.press("FISH\r").contains(" 1,065 hiding places ")
+  var game = Game.new((200, 120), seed: from_maps)
+  expect game.press("\t").contains(" 1,384 hiding places ")
+  expect game.press("FISH\r").contains(" 1,085 hiding places ")
   frame = game.frame_after("PIKE\r")
-  expect frame.text().contains(" 663 hiding places ") and listed_places(frame).0.has("NAGS")
+  expect frame.text().contains(" 673 hiding places ") and listed_places(frame).0.has("NAGS")
 }
 
 test "the list allows for both his start and a bolt from it" {
-  var game = Game.new((200, 120), seed: 1)
+  var game = Game.new((200, 120), seed: from_maps)
   frame = game.frame_after("\tMOPS\r")
   expect frame.text().contains("1 #MOPS  1 away  ◆··· 1st")
   expect listed_places(frame).0.sorted() == ["HOPS", "OOPS", "POPS", "ZAPS", "ZOOS"]

@@ -1,6 +1,6 @@
 import random
 import ./game { Game, down, escape, page_down, page_up, up }
-import ./helpers { plain_text, sensible_net, spell }
+import ./helpers { from_maps, plain_text, sensible_net, spell }
 
 fn screen_after(keys: Str) -> Text {
   var game = Game.new()
@@ -199,7 +199,8 @@ test "scrolling reaches every hiding place" {
 }
 
 test "paging down a short window's hiding places shows the true one" {
-  var game = Game.new((80, 10), seed: 1), seen = Set.of(side_words(game.press("fish\rpike\r\t")))
+  var game = Game.new((80, 10), seed: from_maps)
+  var seen = Set.of(side_words(game.press("fish\rpike\r\t")))
   for _ in 0..40 { seen.extend(side_words(game.press(page_down))) }
   _ = game.press("{escape}gg")
   expect game.route()[2] == "NAGS" and seen.has("NAGS")

@@ -63,11 +63,11 @@ fn play_a_long_chase(program: exec.Command) {
   expect_exit(child, 0)
 }
 
-// With seed 0, these clear the first three reaches in 44 casts.
+// With seed 0, these clear the first three reaches in 36 casts.
 const reaches = [
-  "were toad nuke glue aide vase jade jape nape tape cape gape gaze daze doze oozy",
-  "hued fern that lisp fife tune vase safe note nude duke",
-  "loll ooze mono putt gird dorm disc loam pond holy body monk joke host cast cost cyst",
+  "arms eons prey hasp jape jade doze oozy",
+  "poor knit many temp lurk hiss buys jade gala gall",
+  "grit sect whom gaol haul gals jade vape ease data hazy halo jack eave give jive jibe vibe",
 ]
 
 // Spends all 90 casts that a hunt can have, and is killed before the last of them.
@@ -81,17 +81,17 @@ fn play_the_longest_hunt(command: exec.Command) {
   rival = start(command)
   expect_exit(rival, 1)
 
-  press(first, "lynx\r".repeat(45))
+  press(first, "lynx\r".repeat(53))
   wait_for(first, edit screen, " 1 cast left")
   _ = Exec.signal(first, :kill, false)
   _ = exec.wait_for_end(first)
 
   second = start(command)
   screen = tui.Pane.new(80, 24, 0)
-  wait_for(second, edit screen, "45 #LYNX")
+  wait_for(second, edit screen, "53 #LYNX")
   press(second, "lynx\r")
-  wait_for(second, edit screen, "Pool 16 + Reeds 11 + Rapids 17 + Falls 46 = 90 in all")
-  wait_for(second, edit screen, "record: 3 reaches in 44 casts")
+  wait_for(second, edit screen, "Pool 8 + Reeds 10 + Rapids 18 + Falls 54 = 90 in all")
+  wait_for(second, edit screen, "record: 3 reaches in 36 casts")
   press(second, "\x1bq")
   expect_exit(second, 0)
 }
