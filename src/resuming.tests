@@ -8,6 +8,7 @@ import ./game { Game }
 import ./helpers { from_maps }
 import ./hunting { first_catch, last_cast_catch }
 import ./main
+import ./old_saves { cleared_file, lost_file }
 
 fn on_a_machine(scene: fn()) {
   scenarios.run(
@@ -111,6 +112,45 @@ test "a new hunt is saved before it's shown, in the home folder" with scenarios 
     second = start("--hunt --seed 9")
     _ = press(second, "\x1bgg", "He was at MAPS")
     quit(second)
+  })
+}
+
+test "a new hunt casts a new word, and is resumed with its net" with scenarios {
+  on_a_machine(() => {
+    first = start()
+    expect press(first, "WIKI\r", "29 casts left").contains(" WIKI ╳")
+    kill(first)
+
+    second = start()
+    expect press(second, "", "29 casts left").contains(" WIKI ╳")
+    quit(second)
+  })
+}
+
+test "an old hunt keeps the old words to its end, and the next has the new ones" with scenarios {
+  on_a_machine(() => {
+    write_file("hunt", cleared_file)
+    first = start()
+    _ = press(first, " \t", " 1,355 hiding places ")
+    kill(first)
+
+    second = start()
+    expect press(second, "WIKI\r", "WIKI isn't in this river").contains("45 casts left")
+    _ = press(second, "\x1bgg \t", " 1,384 hiding places ")
+    kill(second)
+
+    third = start()
+    expect press(third, "WIKI\r", "1 #WIKI").contains("record: 1 reach in 5 casts")
+    quit(third)
+  })
+}
+
+test "an old hunt that's over leaves its record to one with the new words" with scenarios {
+  on_a_machine(() => {
+    write_file("hunt", lost_file)
+    app = start()
+    expect press(app, "WIKI\r", "1 #WIKI").contains("record: 1 reach in 5 casts")
+    quit(app)
   })
 }
 

@@ -56,3 +56,16 @@ test "a hunt that the first version saved is still the same hunt" {
 const first_version = "83fc013407e9ece069c16bfa81fecb447a617073c16bfa81fecb44616d7073c16bfa81fecb44"
   + "67616c61c16bfa81fecb4462656c6cc16bfa81fecb4467656c73c03ce2c16bfa81fecb446669"
   + "7368c16bfa81fecb4470696b65c16bfa81fecb44626f6c64012babce53"
+
+test "a hunt that was saved in the second edition is still the same hunt" {
+  saved = codec.from_hex(second_edition) else panic("that isn't hex")
+  var hunt = decode(saved) else panic("it can't be read")
+  expect hunt.casts_by_reach() == [5, 3] and hunt.record == Score { reaches: 1, casts: 5 }
+
+  hunt.play(:give_up)
+  expect hunt.chase.revealed_route() == spell_all("good rood good goad")
+}
+
+const second_edition = "84fc0119053407e9ece0c0257f69c16bfa81fecb447a617073c16bfa81fecb44616d7073c1"
+  + "6bfa81fecb4467616c61c16bfa81fecb4462656c6cc16bfa81fecb4467656c73c03ce2c16bfa"
+  + "81fecb4477696b69c16bfa81fecb4476617065c16bfa81fecb447a696e651a8b7b047e7ebc29"
