@@ -51,6 +51,8 @@ pub fn open(name: Path, seed: Int) -> (SaveFile, Hunt) fails Problem | io.Error 
 
 // Returns none if there's no file yet.
 fn read_hunt(path: Path) -> Hunt? fails Problem | io.Error {
+  claim if succeeds and result is some(found) { found.is_resumable() }
+
   file = file_details.open_regular_file(path) catch io.Error { reason: :missing, .. } {
     return none
   }
