@@ -35,3 +35,40 @@ README.md said more than the claims do in three places. In a scratch copy with t
 - The file: taking a damaged file for a missing one, and writing every save without its record.
 - The keys: answering every cast and giving up in a hunt with "couldn't be saved", without trying to save.
 - Two chases with the same rules and clues are only proved alike if they have the same word list too.
+
+## 2027-01-07, a second review, at 36ac94d
+I looked where the review above didn't, and found two small bugs, both in short windows. Its own bug is still there. I found no wrong clue, and no fault in saving or resuming.
+
+### Bugs
+**1. In a short window, the mouse wheel skips rows, and can skip Loki's true hiding place.**
+- Input: in a terminal of 40 by 12, run `tmp/main --seed 0`. Cast FISH and press Tab. Turn the wheel over the hiding places, down to the end and back up.
+- Right answer: all 1,085 come into view, as they do with Page Down. NOTES.md's rule 8 says "Scrolling a panel skips none of it, however short the window is".
+- What it did: each notch moves three rows, though the panel has two. Only 728 words are ever shown, and DAME isn't one of them. Giving up shows that he was at DAME.
+
+  The log does it too. At 40 by 14, 63 by 14 and 80 by 9, after seven casts, the wheel shows only casts 1, 4 and 7. Neither panel skipped anything at 64 by 12, 80 by 11 or 80 by 24.
+
+**2. At 40 by 11, a lost hunt's route can't be seen.** This is close kin to the first review's bug, but in the other panel.
+- Input: in a terminal of 40 by 11, run `tmp/main --hunt --seed 0 --save FILE` with a new file. Cast ARMS, EONS, PREY, HASP, JAPE, JADE, DOZE and OOZY. Press Space, then Esc, G, G, and then Page Down.
+- Right answer: the route can be scrolled into view, by rule 8.
+- What it did: the panel has no rows at all. It's the same at 80 by 7. At 40 by 12 it has one.
+
+      ╭ Loki's route ────────────────────────╮
+      ╰──────────────────────────────────────╯
+
+### For the owner to decide
+I saw each of these. They may be what you want.
+- **A click or a paste leaves "Give up?" waiting for its answer.** Press Esc and G, click outside the question, paste a word, and then type GALA: its G loses the whole hunt. The question does stay on the screen. NOTES.md tells of the paste, but neither it nor README.md says that the game takes the mouse.
+- **A start that fails for want of a terminal still begins a hunt.** With no terminal, `--hunt --seed 1` exits with 1, but saves a new hunt. The next `--hunt --seed 0` resumes that one, and ignores its own seed without a word.
+- **A hard link to the save file isn't seen as in use.** A second hunt starts on it, and the two names then hold separate hunts. Neither overwrites the other.
+- **Narrow windows garble some text.** At 36 columns the top line reads "The Pool, reach 1 of 430 casts le…". At 40, the sentence about a net right on him loses its last word, though the position still shows.
+
+### What I tried
+All of it was on the built program, on a pseudo-terminal, with the mouse's reports sent as a terminal sends them.
+- 30 hunts that were begun in the build before the forty words (5e6f478), and carried on in this one from a random turn, with random kills. Apart from the picture, all 1,685 screens matched the old build's. 19 of the hunts were won.
+- 200 kills during a burst of moves, of which 13 left a save half done. Each time the file was exactly as it is after some number of those moves, the game started on it, and the next save cleared up what was left over.
+- A limit on file size, moving the file or its folder during a hunt, a folder, pipe or link in the lock's place, odd forms of HOME and of the options, and `~/.salmon-hunt` as a link.
+- Paging the rules, the hiding places and a route of 31 words at every width from 30 to 100, with 16 and 24 rows, against a tall window.
+- The wheel, clicks, resizing while scrolled, bursts of keys, control keys, the keypad's Enter, bytes that aren't UTF-8, and NO_COLOR.
+- A chase of 5,000 casts, 3,000 chases in one run, and sitting idle. It stayed quick, and each reading of its memory was under 14 MB.
+
+As the issue asked, I didn't check what README.md calls proved.
