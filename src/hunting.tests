@@ -7,6 +7,9 @@ import ./look
 pub const first_catch = "ZAPS\rAMPS\rGALA\rBELL\rGELS\r"
 pub const last_cast_catch = "AMPS\rZIPS\rGALA\rAILS\r" + "BELL\r".repeat(25) + "GELS\r"
 
+// With seed 0, these catch him in the Pool.
+pub const winning_casts = "ARMS\rEONS\rPREY\rHASP\rJAPE\rJADE\rDOZE\rOOZY\r"
+
 const thirty_misses = "ZAPS\rAMPS\rGALA\r" + "BELL\r".repeat(27)
 
 fn title(screen: Str) -> Text { screen.lines()[0].words().list().join(" ") }

@@ -10,7 +10,7 @@ import ./hunting { first_catch, last_cast_catch }
 import ./main
 import ./old_saves { cleared_file, lost_file }
 
-fn on_a_machine(scene: fn()) {
+pub fn on_a_machine(scene: fn()) {
   scenarios.run(
     main.main,
     autostart: false,
@@ -20,26 +20,26 @@ fn on_a_machine(scene: fn()) {
   )
 }
 
-fn screen(app: HostProcess) -> Text {
+pub fn screen(app: HostProcess) -> Text {
   var pane = tui.Pane.new(80, 24, 0)
   _ = pane.push(app.terminal_output().bytes)
   pane.frame(0).text()
 }
 
 // Types the keys, and returns the screen once it shows the text.
-fn press(app: HostProcess, keys: Str, expected: Str) -> Text {
+pub fn press(app: HostProcess, keys: Str, expected: Str) -> Text {
   app.type_text(keys)
   expect becomes_true(5s, () => screen(app).contains(expected))
   screen(app)
 }
 
-fn start(arguments: Str = "--hunt --seed {from_maps} --save hunt") -> HostProcess {
+pub fn start(arguments: Str = "--hunt --seed {from_maps} --save hunt") -> HostProcess {
   app = start_command(arguments, has_terminal: true)
   _ = press(app, "", "Esc menu")
   app
 }
 
-fn quit(app: HostProcess) {
+pub fn quit(app: HostProcess) {
   app.type_text("\x1bqq")
   expect app.wait_for_exit(5s) == 0
 }
