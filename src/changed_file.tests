@@ -1,7 +1,11 @@
 // A running hunt leaves its file alone once something else has changed it.
-import server/scenarios { read_file, read_file_bytes, remove_file, write_file }
+import tasks
+import server/scenarios { becomes_true, read_file, read_file_bytes, remove_file, write_file }
+import ./game { Game, escape }
 import ./hunting { winning_casts }
-import ./resuming { on_a_machine, press, quit, start }
+import ./old_saves { cleared_file }
+import ./resuming { kill, on_a_machine, press, quit, screen, start }
+import ./saved_hunt
 
 const has_changed = "The save file has changed. Quit, and start again."
 const seed_zero = "--hunt --seed 0 --save hunt"
@@ -65,5 +69,72 @@ test "a second hunt that got past a deleted lock keeps its record" with scenario
     next = start(seed_zero)
     _ = press(next, "", "record: 1 reach in 8 casts")
     quit(next)
+  })
+}
+
+test "of two hunts that cast at once on one file, one is saved and the other refused"
+    with scenarios {
+  on_a_machine(() => {
+    first = start(seed_zero)
+    remove_file("hunt.lock")
+    apps = [first, start(seed_zero)]
+    scenarios.set_disk_fault(:slow(10ms))
+    apps[0].type_text("FISH\r")
+    apps[1].type_text(each("PIKE\r", "FISH\r"))
+    expect becomes_true(5s, () => apps.count(app => screen(app).contains(has_changed)) == 1)
+
+    winner = apps.first_where(app => not screen(app).contains(has_changed)) else panic("one is")
+    saved = saved_hunt.decode(contents_of("hunt")) else panic("it isn't sound")
+    _ = press(winner, "", "1 #{saved.chase.clues[0].net.text().upper_ascii()}")
+    for app in apps { quit(app) }
+  })
+}
+
+// What something else can do to the file. `earlier` puts back one of the hunt's own saves.
+type Tampering = nothing | delete | earlier(u8) | other_hunt | append(u8) | cut_short(u8) | huge
+
+fn tamper(tampering: Tampering, saves: [List<u8>]) {
+  latest = saves[saves.size - 1]
+  match tampering {
+    :nothing => {}
+    :delete => if read_file_bytes("hunt") is not none { remove_file("hunt") }
+    :earlier(age) => write_file("hunt", saves[saves.size - 1 - age % saves.size])
+    :other_hunt => write_file("hunt", cleared_file)
+    :append(byte) => write_file("hunt", latest + [byte])
+    :cut_short(size) => write_file("hunt", latest[..size % latest.size])
+    :huge => write_file("hunt", List.filled(100_000, u8(0)))
+  }
+}
+
+type Steps = List<(Tampering, Bool)> where it.size <= 8
+
+test "whatever is done to the file, a move is saved just if it's missing or as the hunt left it" (
+  steps: Steps,
+) with scenarios {
+  set_time_limit(120s)
+  on_a_machine(() => {
+    app = start(seed_zero)
+
+    // This hunt is given only the moves that should be made.
+    var twin = Game.hunting(seed: 0), saves: List<List<u8>> = [contents_of("hunt")]
+    for (tampering, gives_up) in steps {
+      tamper(tampering, saves)
+      found = read_file_bytes("hunt")
+      keys = if twin.hunt().is_over() { " " } else if gives_up { "{escape}gg" } else { "LYNX\r" }
+      app.type_text(keys)
+      _ = tasks.sleep(200ms)
+
+      if found is none or found == saves.last() {
+        _ = twin.press(keys)
+        saves.push(twin.saves.contents)
+        expect contents_of("hunt") == twin.saves.contents and not screen(app).contains(has_changed)
+      } else {
+        expect contents_of("hunt") == found and screen(app).contains(has_changed)
+      }
+
+      expect screen(app).lines()[0].trim_end() == twin.press("").lines()[0].trim_end()
+    }
+
+    kill(app)
   })
 }

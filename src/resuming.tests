@@ -44,7 +44,7 @@ pub fn quit(app: HostProcess) {
   expect app.wait_for_exit(5s) == 0
 }
 
-fn kill(app: HostProcess) {
+pub fn kill(app: HostProcess) {
   app.signal(:kill)
   _ = app.wait_for_exit(5s)
 }
