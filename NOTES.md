@@ -1,7 +1,7 @@
 # Notes
 
 ## Open questions about the spec
-- Should a hunt that was saved unfinished before the forty words were added get them? The ticket wants them in hunts, but they'd change Loki's later choices, against rule 10. So that hunt keeps the old 2,102 words to its end, in every reach, and refuses the forty. The next hunt has all 2,142.
+None.
 
 ## Rules that must always hold
 1. Loki is always at a word in the built-in list, and each move changes exactly one letter.
@@ -19,6 +19,7 @@
 13. Each cast, giving up and each new chase of a hunt is saved before I see its result. If the save fails, the hunt is as it was.
 14. A file that isn't a sound saved hunt, or that another hunt is using, is left as it was. Without `--hunt`, no file is touched.
 15. No word ever leaves the river, and no word is in it twice.
+16. A hunt never overwrites a file that has changed since it last read or wrote it, unless the change comes during the save itself.
 
 ## Other rules that a player would notice
 - A turn goes in this order: the new net lands and the oldest is lifted, its distance from Loki is told, and then he moves.
@@ -39,4 +40,5 @@
 - A won or lost hunt isn't shown again at the next start. Only its record is kept.
 - An empty file isn't a sound saved hunt. The save file's folder has to exist already.
 - A hunt marks its file as in use by a lock on an empty file beside it, with `.lock` added to the name, which stays there. A symbolic link counts as the file that it leads to.
+- The save file has changed if its bytes differ, whatever its dates say. A folder or a pipe in its place can't be read, so that's a failed save.
 - If the disk reports an error when the new save has already replaced the old, it counts as saved, so that the screen agrees with the file.

@@ -1,7 +1,7 @@
 // The state of the interface, and what the player can do to it.
 import ./chase { Chase }
 import ./hunt { Hunt }
-import ./mode { Mode, Saves }
+import ./mode { Mode, NotSaved, Saves }
 import ./move { Move }
 import ./single { Single }
 import ./word { Word }
@@ -10,7 +10,7 @@ import ./word { Word }
 const max_typed = 12
 
 // Why Enter didn't cast a net, or another move wasn't made.
-pub type Refusal = wrong_length | unknown(Word) | not_saved
+pub type Refusal = wrong_length | unknown(Word) | not_saved(NotSaved)
 
 // While a chase is under way, the menu asks before it gives up or quits.
 pub type Menu = closed | open | asking_to_give_up | asking_to_quit
@@ -40,7 +40,7 @@ pub spec fn App.has_same_game(self, earlier: App) -> Bool { identical(@mode, ear
 
 // Whether this is `earlier` after the move, or as it was because a hunt couldn't be saved.
 pub spec fn App.has_played(self, earlier: App, move: Move) -> Bool {
-  if @refusal == :not_saved {
+  if @refusal is some(:not_saved(_)) {
     @mode is :hunt(_) and @has_same_game(earlier)
   } else {
     @refusal is none and @mode.is_after(earlier.mode, move)
@@ -137,8 +137,10 @@ fn App.play(edit self, move: Move) {
   require move.is_allowed_in(@chase())
 
   claim @has_played(old self, move)
-  claim (@refusal == :not_saved) == (Saves.save called and not (Saves.save returned :saved))
+  claim (@refusal is some(:not_saved(_)))
+    == (Saves.save called and not (Saves.save returned :saved))
+  claim (@refusal == :not_saved(:file_changed)) == (Saves.save returned :changed)
 
   @refusal = none
-  @mode.play(move) catch _ { @refusal = :not_saved }
+  @mode.play(move) catch why { @refusal = :not_saved(why) }
 }

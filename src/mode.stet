@@ -4,9 +4,10 @@ import ./hunt { History, Hunt, is_no_worse, stays_resumable }
 import ./move { Move }
 import ./single { Single }
 
-// Where a hunt is kept.
+// Where a hunt is kept. `changed` means that something else has been put there, which is left
+// alone.
 pub port Saves {
-  save(history: History) keeps within forever -> saved | failed
+  save(history: History) keeps within forever -> saved | changed | failed
 }
 
 // A single chase has no file.
@@ -18,7 +19,7 @@ pub Nowhere is Saves {
 
 default Saves = Nowhere {}
 
-pub type NotSaved {}
+pub type NotSaved = file_changed | save_failed
 
 pub type Mode = single(Single) | hunt(Hunt)
 
@@ -59,13 +60,18 @@ pub fn Mode.play(edit self, move: Move) {
       }
   }
 
+  claim (fails NotSaved.file_changed) == (Saves.save returned :changed)
+
   match edit self {
     :single(single) => single.play(move)
     :hunt(hunt) => {
       next = (copy hunt).after(move) else panic("the move is allowed")
       proof if hunt.is_resumable() { stays_resumable(hunt, move) }
-      if Saves.save(next.history) is not :saved { fail NotSaved {} }
-      hunt = next
+      match Saves.save(next.history) {
+        :saved => hunt = next
+        :changed => fail NotSaved.file_changed
+        else => fail NotSaved.save_failed
+      }
     }
   }
 }

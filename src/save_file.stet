@@ -6,10 +6,28 @@ import ./mode { Saves }
 import ./river
 import ./saved_hunt
 
-pub type Problem = not_a_hunt | in_use
+// How long a save waits for another hunt's, which can only happen if the lock's file was deleted.
+const max_wait = 2s
+
+pub type Problem = not_a_hunt | in_use | changed
 
 // No other hunt can open the file until this is dropped.
 pub type SaveFile { path: Path, _lock: io.Lock }
+
+// What this hunt last read from its file or wrote there. There's more than one version only after a
+// save that failed, and couldn't tell whether it had replaced the file.
+pub type OwnContents { versions: List<List<u8>> = [] }
+
+pub fn OwnContents.new() -> OwnContents { OwnContents {} }
+
+fn OwnContents.versions_now(self) -> List<List<u8>> { @versions }
+
+fn OwnContents.set(edit self, take contents: List<u8>) { @versions = [contents] }
+
+fn OwnContents.add(edit self, take contents: List<u8>) { @versions.push_unique(contents) }
+
+// This isn't a field of SaveFile, since a provider that waits for the disk can't change itself.
+pub shared port Own = OwnContents { versions_now, set, add }
 
 // Returns the file and the hunt to play, which the file holds by then. That's a new hunt from this
 // seed, unless the file had an unfinished one.
@@ -53,30 +71,53 @@ pub fn open(name: Path, seed: Int) -> (SaveFile, Hunt) fails Problem | io.Error 
 fn read_hunt(path: Path) -> Hunt? fails Problem | io.Error {
   claim if succeeds and result is some(found) { found.is_resumable() }
 
+  contents = try (read(path) catch io.Error { reason: :too_large, .. } { fail Problem.not_a_hunt })
+  Own.set(contents)
+  saved_hunt.decode(contents) else fail Problem.not_a_hunt
+}
+
+// Returns none if there's no file.
+fn read(path: Path) -> List<u8>? fails io.Error {
   file = file_details.open_regular_file(path) catch io.Error { reason: :missing, .. } {
     return none
   }
 
-  contents = file.read_all(saved_hunt.max_bytes) catch io.Error { reason: :too_large, .. } {
-    fail Problem.not_a_hunt
-  }
-
-  saved_hunt.decode(contents) else fail Problem.not_a_hunt
+  file.read_all(saved_hunt.max_bytes)
 }
 
-fn write(path: Path, history: History) fails io.Error {
+// Fails with `changed`, and leaves the file alone, unless that's missing or holds what this hunt
+// last read or wrote.
+fn write(path: Path, history: History) fails Problem | io.Error {
   contents = saved_hunt.encode(history)
-  io.save(path, contents) catch e {
+  own = Own.versions_now()
+  var is_writing = false
+  io.update(path, saved_hunt.max_bytes, max_wait, found => {
+    if found is some(bytes) and not own.any(version => version == bytes) { fail Problem.changed }
+    is_writing = true
+    copy contents
+  }) catch io.Error(e) {
+    if e.reason is :too_large { fail Problem.changed }
+    if not is_writing { fail e }
+
     // The last sync comes after the file is replaced. If only that failed, the next start would
     // find this move, so the player mustn't be told that it wasn't made.
-    is_in_place = (io.read(path, saved_hunt.max_bytes) == contents) catch _ { false }
-    if not is_in_place { fail e }
+    found = read(path) catch _ {
+      Own.add(contents)
+      fail e
+    }
+
+    if found != contents { fail e }
   }
+
+  Own.set(contents)
 }
 
 pub SaveFile is Saves {
   fn save(self, history: History) -> Saves.save {
-    write(@path, history) catch _ { return :failed }
+    write(@path, history) catch e {
+      return if e is Problem(:changed) { :changed } else { :failed }
+    }
+
     :saved
   }
 }

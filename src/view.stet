@@ -76,7 +76,7 @@ fn handle(edit state: App, event: Event) -> Bool {
   // A chase that's under way is given up, or quit, only by the answer to that question.
   claim if was_under_way {
     (state.chase().outcome is :given_up)
-      == (was.menu is :asking_to_give_up and is_g and state.refusal != :not_saved)
+      == (was.menu is :asking_to_give_up and is_g and state.refusal is not some(:not_saved(_)))
   }
 
   claim (ui.quit called)
@@ -209,16 +209,14 @@ fn panels(state: App, width_of_log: ui.Length) {
 // Says what has just happened.
 fn news(state: App) -> List<Run> {
   if state.refusal is some(refusal) {
-    reason = match refusal {
-      :wrong_length => "A net needs four letters."
-      :unknown(net) => "{capitals(net)} isn't in this river."
-      :not_saved => "The hunt couldn't be saved."
+    (reason, rest) = match refusal {
+      :wrong_length => ("A net needs four letters.", "Loki hasn't moved.")
+      :unknown(net) => ("{capitals(net)} isn't in this river.", "Loki hasn't moved.")
+      :not_saved(:save_failed) => ("The hunt couldn't be saved.", "Nothing has changed.")
+      :not_saved(:file_changed) => ("The save file has changed.", "Quit, and start again.")
     }
 
-    return [
-      run(reason, look.warning),
-      run(if refusal is :not_saved { " Nothing has changed." } else { " Loki hasn't moved." }),
-    ]
+    return [run(reason, look.warning), run(" {rest}")]
   }
 
   if state.chase().revealed_route() is some(route) {

@@ -1,0 +1,38 @@
+import system { FakeDisk }
+import ./helpers { spell }
+import ./move { Move }
+
+with Fs, Disk, FileInfo, FileControl = FakeDisk.new(), Own = OwnContents.new()
+
+fn after_cast(history: History, net: Str) -> History {
+  History { ..history, moves: history.moves + [Move.cast(spell(net))] }
+}
+
+test "a file that can't be read is a failed save, and is left alone" {
+  (file, hunt) = open("hunt", 0)
+  before = io.read("hunt")
+  with Saves = file {
+    Fs.denied = ["hunt"]
+    expect Saves.save(after_cast(hunt.history, "fish")) is :failed
+    Fs.denied = []
+    expect io.read("hunt") == before
+
+    io.remove("hunt")
+    io.make_folders("hunt")
+    expect Saves.save(after_cast(hunt.history, "fish")) is :failed
+  }
+}
+
+// Two calls in a row fail, so some saves replace the file and then can't read it back.
+test "wherever a save fails, the hunt doesn't take what it left for someone else's change" {
+  set_time_limit(120s)
+  (file, hunt) = open("hunt", 0)
+  with Saves = file {
+    Fs.failing_calls = [each(0..60), each(0..3)]
+    expect Saves.save(after_cast(hunt.history, "fish")) is :saved | :failed
+
+    Fs.failing_calls = []
+    expect Saves.save(after_cast(hunt.history, "pike")) is :saved
+    expect io.read("hunt") == saved_hunt.encode(after_cast(hunt.history, "pike"))
+  }
+}
