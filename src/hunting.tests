@@ -15,7 +15,7 @@ const thirty_misses = "ZAPS\rAMPS\rGALA\r" + "BELL\r".repeat(27)
 fn title(screen: Str) -> Text { screen.lines()[0].words().list().join(" ") }
 
 // Returns the screen's words with single spaces, so that it doesn't matter where a line wraps.
-fn unwrapped(screen: Str) -> Text { screen.words().list().join(" ") }
+pub fn unwrapped(screen: Str) -> Text { screen.words().list().join(" ") }
 
 test "the Pool is cleared in five casts, and Space starts the Reeds" {
   var game = Game.hunting()

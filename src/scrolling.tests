@@ -1,6 +1,7 @@
 // A short window hides nothing: scrolling through a panel shows all that a tall window does.
-import ./game { Game, down, page_down, page_up, up }
+import ./game { Game, down, escape, page_down, page_up, up }
 import ./helpers { from_fell }
+import ./hunting { unwrapped, winning_casts }
 
 // Returns the words inside the first panel on the screen (0) or the second (1).
 fn panel_words(screen: Str, panel: Size) -> List<Text> {
@@ -73,4 +74,22 @@ test "the arrows skip none of the casts" {
   _ = scroll_through(edit game, 0, down)
   expect scroll_through(edit game, 0, up) == whole
   expect scroll_through(edit game, 0, down) == whole
+}
+
+test "the smallest tall window shows the newest cast, and the arrows reach the others" {
+  var game = Game.hunting((40, 12), seed: 0)
+  expect game.press("FISH\rPIKE\rBOLD\r").contains("3 #BOLD")
+  for key in [up, down] {
+    expect scroll_through(edit game, 0, key).has_all(Set.of(["#FISH", "#PIKE", "#BOLD"]))
+  }
+}
+
+test "the smallest windows show a lost hunt's cast, its route and its total" {
+  var game = Game.hunting(each((40, 12), (64, 9)), seed: 0)
+  lost = game.press("{winning_casts} FISH\r{escape}gg")
+  [start, end] = game.route() else panic("he moved once")
+  expect lost.contains("1 #FISH") and lost.contains("{start} → {end}")
+  expect unwrapped(lost)
+    .contains("The hunt is lost. Loki laughs, and makes for the sea. He was at {end}.")
+  expect unwrapped(lost).contains("Casts made: Pool 8 + Reeds 1 = 9 in all")
 }
