@@ -2,9 +2,10 @@
 import ./game { Game, down, escape, page_down, page_up, up }
 import ./helpers { from_fell }
 import ./hunting { unwrapped, winning_casts }
+import ./situations { Situation, windows }
 
-// Returns the words inside the first panel on the screen (0) or the second (1).
-fn panel_words(screen: Str, panel: Size) -> List<Text> {
+// Returns the rows inside the first panel on the screen (0) or the second (1).
+fn panel_rows(screen: Str, panel: Size) -> List<Text> {
   lines = screen.lines().map(line => line.char_list())
   var corners = List<(Int, Int)>()
   for row, line in lines {
@@ -14,18 +15,23 @@ fn panel_words(screen: Str, panel: Size) -> List<Text> {
   }
 
   (left, top) = corners[panel]
-  var inside = ""
+  var rows = List<Text>()
   for line in lines[top..] {
     if line[left - 1] == '╰' { break }
+    var inside = ""
     for cell in line[left..] {
       if cell == '│' or cell == '┃' { break }
       inside.push_char(cell)
     }
 
-    inside.push(' ')
+    rows.push(inside.trim())
   }
 
-  inside.words().map(entry => "{entry}")
+  rows
+}
+
+fn panel_words(screen: Str, panel: Size) -> List<Text> {
+  panel_rows(screen, panel).join(" ").words().map(entry => "{entry}")
 }
 
 // Presses the key until the screen stops changing, and returns every word that the panel showed.
@@ -92,4 +98,36 @@ test "the smallest windows show a lost hunt's cast, its route and its total" {
   expect unwrapped(lost)
     .contains("The hunt is lost. Loki laughs, and makes for the sea. He was at {end}.")
   expect unwrapped(lost).contains("Casts made: Pool 8 + Reeds 1 = 9 in all")
+}
+
+// Leaves out blank rows, and the log's heading, which may give way.
+fn content_rows(screen: Str, panel: Size) -> List<Text> {
+  panel_rows(screen, panel).filter(row => not row.is_empty() and not row.starts_with("net   he"))
+}
+
+// Goes to one end of the panel and then to the other, and expects each way to show all its rows.
+fn expect_all_rows(start: Game, size: (Int, Int), panel: Size, back: Str, forward: Str) {
+  var game = copy start
+  game.session.resize((size.0, 250))
+  whole = Set.of(content_rows(game.press(""), panel))
+  game.session.resize(size)
+  _ = scroll_through(edit game, panel, back)
+  for input in [forward, back] {
+    var seen = Set<Text>(), screen = game.press(""), previous = ""
+    while screen != previous {
+      seen.extend(content_rows(screen, panel))
+      (previous, screen) = (screen, game.press(input))
+    }
+
+    expect seen == whole and not whole.is_empty()
+  }
+}
+
+test "in any situation and any large enough window, the keys reach every row of both panels" {
+  set_time_limit(120s)
+  game = each(Situation.all).game()
+  for size in windows {
+    expect_all_rows(game, size, 0, up, down)
+    expect_all_rows(game, size, 1, page_up, page_down)
+  }
 }

@@ -1,0 +1,63 @@
+// Each kind of screen that the game has, and windows to try it in.
+import ./game { Game, escape, keys_for }
+import ./helpers { from_fell }
+import ./hunt { sensible_moves }
+import ./hunting { winning_casts }
+
+pub type Situation =
+  | net_on_him
+  | many_places
+  | few_places
+  | mistyped
+  | chase_won
+  | chase_given_up
+  | hunt_under_way
+  | save_failed
+  | reach_cleared
+  | out_of_casts
+  | given_up_at_the_falls
+  | hunt_won
+
+// Plays up to the situation, in a window that has room for everything.
+pub fn Situation.game(self) -> Game {
+  size = (100, 200)
+  var game = match self {
+    :net_on_him | :many_places | :mistyped | :chase_won | :chase_given_up => Game.new(size, seed: 0)
+    :few_places => Game.new(size, seed: from_fell)
+    else => Game.hunting(size, seed: 0)
+  }
+
+  _ = game.press(match self {
+    :net_on_him => "FISH\rDAME\r"
+    :many_places => "FISH\r\t"
+    :few_places => "ILLS\rEGOS\rYURT\rNEAP\rSEED\r\t"
+    :mistyped => "FISH\rQZXJ\r"
+    :chase_won => ""
+    :chase_given_up => "LYNX\r".repeat(12) + "{escape}gg"
+    :hunt_under_way | :save_failed => "{winning_casts} FISH\rPIKE\rBOLD\r"
+    :reach_cleared => winning_casts
+    :out_of_casts => "LYNX\r".repeat(30)
+    :given_up_at_the_falls => keys_to_win(but_last: 1) + "{escape}gg"
+    :hunt_won => keys_to_win(but_last: 0)
+  })
+
+  if self is :chase_won { _ = game.win() }
+  if self is :save_failed {
+    game.saves.is_broken = true
+    _ = game.press("CARP\r")
+  }
+
+  game
+}
+
+fn keys_to_win(but_last: Size) -> Text {
+  moves = sensible_moves(0)
+  moves[..moves.size - but_last].map(move => keys_for(move)).join("")
+}
+
+// These are all large enough. They start at the smallest of each layout, and go on until both panels
+// have several rows. The last two have the picture.
+pub const windows: List<(Int, Int)> =
+  [40, 63].flat_map(columns => List.filled_by(7, more => (columns, 12 + more)))
+    + [64, 80].flat_map(columns => List.filled_by(4, more => (columns, 9 + more)))
+    + [(68, 22), (80, 24)]
