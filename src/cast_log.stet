@@ -9,12 +9,13 @@ import ./word
 pub const list_name = "casts"
 
 pub fn show(current: Chase, width: ui.Length) {
-  ui.panel("Your casts", width: width, height: :fill, () => {
-    ui.label("     net   he was  changed", style: look.faint)
+  ui.panel("Your casts", width: width, height: :fill, () => ui.with_size((_, rows) => {
+    // The heading gives way to a cast.
+    if rows > 1 { ui.label("     net   he was  changed", style: look.faint) }
     ui.scroll_list(list_name, current.clues.size, follows_end: true, takes_focus: false, turn => {
       ui.styled_text(row(current, turn), wraps: false)
     })
-  })
+  }))
 }
 
 fn row(current: Chase, turn: Size) -> List<Run> {

@@ -108,7 +108,7 @@ fn content_rows(screen: Str, panel: Size) -> List<Text> {
 // Goes to one end of the panel and then to the other, and expects each way to show all its rows.
 fn expect_all_rows(start: Game, size: (Int, Int), panel: Size, back: Str, forward: Str) {
   var game = copy start
-  game.session.resize((size.0, 250))
+  game.session.resize((size.0, 400))
   whole = Set.of(content_rows(game.press(""), panel))
   game.session.resize(size)
   _ = scroll_through(edit game, panel, back)

@@ -55,9 +55,10 @@ fn keys_to_win(but_last: Size) -> Text {
   moves[..moves.size - but_last].map(move => keys_for(move)).join("")
 }
 
-// These are all large enough. They start at the smallest of each layout, and go on until both panels
-// have several rows. The last two have the picture.
-pub const windows: List<(Int, Int)> =
-  [40, 63].flat_map(columns => List.filled_by(7, more => (columns, 12 + more)))
-    + [64, 80].flat_map(columns => List.filled_by(4, more => (columns, 9 + more)))
-    + [(68, 22), (80, 24)]
+// These are all large enough. They start at the smallest of each layout, and go on until both
+// panels have several rows. The last two have the picture.
+pub const windows: List<(Int, Int)> = [40, 63].flat_map(
+  columns => List.filled_by(7, more => (columns, 12 + more))
+)
+  + [64, 80].flat_map(columns => List.filled_by(4, more => (columns, 9 + more)))
+  + [(68, 22), (80, 24)]
