@@ -19,6 +19,13 @@ pub const down = "\x1b[B"
 pub const page_up = "\x1b[5~"
 pub const page_down = "\x1b[6~"
 
+// A terminal's report of the mouse at this cell. Button 0 is the left one.
+pub fn mouse(button: Int, at: (Int, Int)) -> Text { "\x1b[<{button};{at.0 + 1};{at.1 + 1}M" }
+
+pub fn wheel_up(at: (Int, Int)) -> Text { mouse(64, at) }
+
+pub fn wheel_down(at: (Int, Int)) -> Text { mouse(65, at) }
+
 pub data FakeSaves { contents: List<u8> = [], is_broken: Bool = false }
 
 FakeSaves is Saves {

@@ -1,5 +1,5 @@
 // A short window hides nothing: scrolling through a panel shows all that a tall window does.
-import ./game { Game, down, escape, page_down, page_up, up }
+import ./game { Game, down, escape, page_down, page_up, up, wheel_down, wheel_up }
 import ./helpers { from_fell }
 import ./hunting { unwrapped, winning_casts }
 import ./situations { Situation, windows }
@@ -129,5 +129,24 @@ test "in any situation and any large enough window, the keys reach every row of 
   for size in windows {
     expect_all_rows(game, size, 0, up, down)
     expect_all_rows(game, size, 1, page_up, page_down)
+  }
+}
+
+test "the wheel shows every hiding place in the smallest tall window" {
+  var game = Game.new((40, 12), seed: 0)
+  _ = game.press("FISH\r\t")
+  for notch in [wheel_down((20, 5)), wheel_up((20, 5))] {
+    seen = scroll_through(edit game, 1, notch)
+    expect seen.size == 1085 and seen.has("DAME")
+  }
+}
+
+test "the wheel shows all seven casts in a short log" {
+  var game = Game.new((40, 14), seed: 0)
+  nets = winning_casts.words().list()[..7]
+  _ = game.press(nets.join("\r") + "\r")
+  for notch in [wheel_up((20, 3)), wheel_down((20, 3))] {
+    seen = scroll_through(edit game, 0, notch)
+    expect nets.all(net => seen.has(net) or seen.has("#{net}"))
   }
 }
