@@ -4,30 +4,37 @@ import ./helpers { from_fell }
 import ./hunting { unwrapped, winning_casts }
 import ./situations { Situation, windows }
 
-// Returns the rows inside the first panel on the screen (0) or the second (1).
+// The columns and rows of a panel's border.
+data Border { left: Int, top: Int, right: Int, bottom: Int }
+
+fn Border.encloses(self, at: (Int, Int)) -> Bool {
+  @left <= at.0 <= @right and @top <= at.1 <= @bottom
+}
+
+fn cells_with(screen: Str, mark: Char) -> List<(Int, Int)> {
+  var found = List<(Int, Int)>()
+  for row, line in screen.lines() {
+    for column, cell in line.char_list() {
+      if cell == mark { found.push((column, row)) }
+    }
+  }
+
+  found
+}
+
+// Finds the first panel on the screen (0) or the second (1).
+fn border(screen: Str, panel: Size) -> Border {
+  (left, top) = cells_with(screen, '╭')[panel]
+  (right, bottom) = cells_with(screen, '╯')[panel]
+  Border { left, top, right, bottom }
+}
+
 fn panel_rows(screen: Str, panel: Size) -> List<Text> {
-  lines = screen.lines().map(line => line.char_list())
-  var corners = List<(Int, Int)>()
-  for row, line in lines {
-    for column, cell in line {
-      if cell == '╭' { corners.push((column + 1, row + 1)) }
-    }
-  }
-
-  (left, top) = corners[panel]
-  var rows = List<Text>()
-  for line in lines[top..] {
-    if line[left - 1] == '╰' { break }
-    var inside = ""
-    for cell in line[left..] {
-      if cell == '│' or cell == '┃' { break }
-      inside.push_char(cell)
-    }
-
-    rows.push(inside.trim())
-  }
-
-  rows
+  edge = border(screen, panel)
+  screen.lines()[edge.top + 1..edge.bottom].map(line => {
+    inside = line.char_list()[edge.left + 1..edge.right].map(cell => "{cell}").join("")
+    "{inside.replace("┃", " ").trim()}"
+  })
 }
 
 fn panel_words(screen: Str, panel: Size) -> List<Text> {
@@ -148,5 +155,31 @@ test "the wheel shows all seven casts in a short log" {
   for notch in [wheel_up((20, 3)), wheel_down((20, 3))] {
     seen = scroll_through(edit game, 0, notch)
     expect nets.all(net => seen.has(net) or seen.has("#{net}"))
+  }
+}
+
+// The columns tried are each panel's borders, its first column, its middle and its scrollbar.
+test "wherever the pointer is, a notch moves that panel three rows, or as many as it shows" {
+  set_time_limit(120s)
+  size = each(windows)
+  var game = Game.new((size.0, 400), seed: 0)
+  tall = game.press("LYNX\r".repeat(20) + "\t")
+  game.session.resize(size)
+  start = game.press(up.repeat(20))
+  borders = [border(start, 0), border(start, 1)]
+  wholes = [content_rows(tall, 0), content_rows(tall, 1)]
+  columns =
+    borders.flat_map(edge => [edge.left, edge.left + 1, edge.left + 15, edge.right - 1, edge.right])
+  for column in Set.of(columns) {
+    for row in 0..size.1 {
+      moved = game.press(wheel_down((column, row)))
+      for panel, edge in borders {
+        shown = content_rows(start, panel).size
+        top = if edge.encloses((column, row)) { min(3, shown) } else { 0 }
+        expect content_rows(moved, panel) == wholes[panel][top..top + shown]
+      }
+
+      expect game.press(wheel_up((column, row))) == start
+    }
   }
 }
