@@ -11,7 +11,7 @@ None.
 5. The route that I see at the end is the one that he swam. It's never rewritten, and I can't see it sooner: until then, the screen tells me nothing about him that the clues don't.
 6. The list of hiding places always includes the true one, and he could be at each of them, given all the rules, which in a hunt are that reach's, and what I've been told. It depends on nothing else.
 7. A mistyped word costs me nothing, whatever its length, and any word in the chase's list is cast as I typed it.
-8. In a window of at least 40 by 12, or 64 by 9, I can scroll to every cast and to all of the other panel, and scrolling skips nothing.
+8. In a window of at least 40 by 12, or 64 by 9, I can scroll to every cast and to all of the other panel, and scrolling by key or wheel skips nothing.
 9. A chase under way is given up, or quit from the menu, only when I've been asked and have confirmed it.
 10. Stopping and resuming changes nothing: a hunt goes on exactly as it would have, Loki's later choices included.
 11. My casts left are always 30, plus 20 for each of the first three reaches cleared, less every cast made. I never cast with none left.
@@ -32,6 +32,7 @@ None.
 - Ctrl-Z and Ctrl-L count as other keys in the menu and at its questions, so there they only close it.
 - Alt with a key counts as Esc and then that key. So Alt-Backspace opens the menu and closes it again, and erases nothing.
 - Pasted text is ignored, as is any key that the terminal library doesn't know, such as the keypad's 5 without Num Lock. Neither closes the menu or a question.
+- A panel's border, heading and scrollbar count as the panel, for the wheel.
 - The log leaves out its heading when it has only one row.
 - The best score of single chases lasts until the program ends. It isn't saved, and has nothing to do with the hunt's record.
 - Between two reaches, the screen names the one that was just cleared. No chase is under way, so there's nothing to give up, and one Q in the menu quits.

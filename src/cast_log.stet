@@ -3,19 +3,18 @@ import extra/term_ui as ui
 import extra/tui { Run }
 import ./chase { Chase }
 import ./look { capitals, run }
+import ./scroll { Scroll }
 import ./word
 
-// The name of the panel's list, for scrolling it.
-pub const list_name = "casts"
-
-pub fn show(current: Chase, width: ui.Length) {
-  ui.panel("Your casts", width: width, height: :fill, () => ui.with_size((_, rows) => {
-    // The heading gives way to a cast.
-    if rows > 1 { ui.label("     net   he was  changed", style: look.faint) }
-    ui.scroll_list(list_name, current.clues.size, follows_end: true, takes_focus: false, turn => {
-      ui.styled_text(row(current, turn), wraps: false)
+pub fn show(current: Chase, edit scroll: Scroll, width: ui.Length) {
+  ui.panel("Your casts", width: width, height: :fill, () => {
+    ui.on_event(event => scroll.turn_wheel(event))
+    ui.with_size((_, rows) => {
+      // The heading gives way to a cast.
+      if rows > 1 { ui.label("     net   he was  changed", style: look.faint) }
+      scroll.show(current.clues.size, turn => row(current, turn))
     })
-  }))
+  })
 }
 
 fn row(current: Chase, turn: Size) -> List<Run> {

@@ -7,10 +7,13 @@ import ./chase { Chase }
 import ./hunt
 import ./look { capitals, run }
 import ./rules { Rules }
+import ./scroll { Scroll }
 import ./word { Word }
 
-// The name of the part that scrolls, whatever it shows.
-const list_name = "side"
+type Row = List<Run>
+
+// This is left blank on each side of the text.
+const margin = " "
 
 // How far Page Up and Page Down scroll, unless the panel has fewer rows than this.
 const page_rows = 4
@@ -20,18 +23,31 @@ const max_detailed_places = 30
 
 const about_the_stock = "A hunt is four chases on one stock of casts. Each catch but the last adds {hunt.reward}. Run out, and the hunt is lost."
 
-pub fn show(state: App) {
+pub fn show(state: App, edit position: Scroll) {
   current = state.chase()
   if current.revealed_route() is some(route) {
-    scrolling_panel("route", "Loki's route", () => show_route(route))
+    scrolling_panel(
+      "route",
+      "Loki's route",
+      edit position,
+      width => wrapped(route_runs(route), width),
+    )
   } else if state.shows_hiding_places {
     title = current.hiding_places.size.with_noun("hiding place", "hiding places")
-    scrolling_panel("places {current.clues.size}", title, () => show_hiding_places(current))
+    scrolling_panel(
+      "places {current.clues.size}",
+      title,
+      edit position,
+      width => hiding_place_rows(current, width),
+    )
   } else {
-    scrolling_panel("rules", "How to play", () => {
-      ui.text(how_to_play(current.rules))
-      if state.mode is :hunt(_) { ui.text("\n{about_the_stock}") }
-    })
+    stock = if state.mode is :hunt(_) { "\n\n{about_the_stock}" } else { "" }
+    scrolling_panel(
+      "rules",
+      "How to play",
+      edit position,
+      width => wrapped([run(how_to_play(current.rules) + stock)], width),
+    )
   }
 }
 
@@ -53,55 +69,79 @@ fn how_to_play(rules: Rules) -> Text {
     """
 }
 
-// The panel goes back to its top whenever `content_name` changes.
-fn scrolling_panel(content_name: Str, title: Str, children: fn()) {
-  ui.panel(title, width: :fill, height: :fill, () => ui.with_size((_, rows) => {
-    ui.intercept_keys(event => turn_page(event, min(rows, page_rows)))
-    ui.component(content_name, () => {
-      ui.scroll(list_name, takes_focus: false, () => ui.column(padding: (1, 0), children))
+// `rows_for` is given the width that there's room for. The panel goes back to its top whenever
+// `content_name` changes.
+fn scrolling_panel(
+  content_name: Str,
+  title: Str,
+  edit position: Scroll,
+  rows_for: fn(Int) -> List<Row>,
+) {
+  if ui.has_changed("side panel", content_name) { position = Scroll.at_top() }
+  ui.intercept_keys(event => turn_page(edit position, event))
+  ui.panel(title, width: :fill, height: :fill, () => {
+    ui.on_event(event => position.turn_wheel(event))
+    ui.with_size((columns, _) => {
+      rows = rows_for(columns - scroll.bar_width - 2 * margin.size)
+      position.show(rows.size, at => [run(margin)] + rows[at])
     })
-  }))
+  })
 }
 
 // Returns whether the event was Page Up or Page Down.
-fn turn_page(event: Event, rows: Int) -> Bool {
+fn turn_page(edit position: Scroll, event: Event) -> Bool {
   match event {
-    :key(:page_up, :plain) => ui.scroll_by(list_name, -rows)
-    :key(:page_down, :plain) => ui.scroll_by(list_name, rows)
+    :key(:page_up, :plain) => position.move(-page_rows)
+    :key(:page_down, :plain) => position.move(page_rows)
     else => return false
   }
 
   true
 }
 
-fn show_hiding_places(current: Chase) {
+fn wrapped(runs: [Run], width: Int) -> List<Row> {
+  var rows = tui.wrap(runs, max(width, 1))
+  for edit row in rows { tui.trim_row_end(edit row) }
+  rows
+}
+
+fn hiding_place_rows(current: Chase, width: Int) -> List<Row> {
   if current.hiding_places.size > max_detailed_places {
-    return ui.text(current.hiding_places.map(place => capitals(place)).join(" "))
+    return wrapped([run(current.hiding_places.map(place => capitals(place)).join(" "))], width)
   }
 
   places = current.hiding_places.map(place => (place, current.ways_out(place)))
-  ui.label("at    open ways out", style: look.faint)
-  for (place, ways) in places.sorted_by(((_, ways)) => ways.size) { show_place(place, ways) }
+  var rows: List<Row> = [[run("at    open ways out", look.faint)]]
+  for (place, ways) in places.sorted_by(((_, ways)) => ways.size) {
+    rows.append(place_rows(place, ways, width))
+  }
+
+  rows
 }
 
-fn show_place(place: Word, ways: [Word]) {
-  ui.row(gap: 1, () => {
-    ui.label(capitals(place), style: look.salmon, width: :fixed(4))
-    ui.label("{ways.size}", style: look.faint, align: :right, width: :fixed(2))
-    match ways {
-      [] => ui.text("a dead end: any cast will do", style: look.success, width: :fill)
-      [last] => ui.text("{last.text()}, his last way out", style: look.success, width: :fill)
-      else => ui.text(ways.map(way => way.text()).join(" "), width: :fill)
-    }
+fn place_rows(place: Word, ways: [Word], width: Int) -> List<Row> {
+  label: Row = [run(capitals(place), look.salmon), run("{ways.size} ".pad_start(4), look.faint)]
+  indent = tui.row_width(label)
+  about = match ways {
+    [] => run("a dead end: any cast will do", look.success)
+    [last] => run("{last.text()}, his last way out", look.success)
+    else => run(ways.map(way => way.text()).join(" "))
+  }
+
+  rows = wrapped([about], width - indent)
+  List.filled_by(rows.size, at => if at == 0 {
+    label + rows[at]
+  } else {
+    [run(" ".repeat(indent))] + rows[at]
   })
 }
 
-fn show_route(route: [Word]) {
+fn route_runs(route: [Word]) -> List<Run> {
   var runs: List<Run> = [run(capitals(route[0]), look.strong)]
   for turn in 1..route.size {
     runs.push(run(" → ", look.faint))
     runs.append(look.moved_word(route[turn - 1], route[turn]))
   }
 
-  ui.styled_text(runs)
+  runs
 }

@@ -1,11 +1,8 @@
-import ./helpers { played }
+import ./helpers { plain_text, played }
 
 // Returns the lines that list the hiding places, below their heading.
 fn listed(current: Chase) -> List<Text> {
-  var session = ui.Session.new((60, 12))
-  frame =
-    session.render((edit provider) => with ui.View = edit provider { show_hiding_places(current) })
-  frame.text().lines()[1..].map(line => "{line.trim_end()}").filter(line => not line.is_empty())
+  hiding_place_rows(current, 60)[1..].map(row => plain_text(row))
 }
 
 // He shuttles between cold and cord. Only cord leads to word, and nothing leads to lynx.

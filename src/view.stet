@@ -1,4 +1,5 @@
 // How the screen is laid out, and what each key does.
+import bytes { Bytes, encode_to, try_decode }
 import extra/term_ui as ui
 import extra/tui { Event, Key, Run }
 import ./app { App, Menu }
@@ -8,6 +9,7 @@ import ./hunt_text
 import ./look { capitals, casts, run }
 import ./rules { Rules }
 import ./scene
+import ./scroll { Scroll }
 import ./side_panel
 import ./word { Word }
 
@@ -20,6 +22,11 @@ const min_panel_rows = 12
 // In a window that's narrower than this, the panels go one above the other.
 const side_by_side_width = 64
 
+// How far each panel is scrolled.
+type Scrolls { log: Scroll = Scroll.at_end(), side: Scroll = Scroll.at_top() }
+
+Scrolls is Bytes
+
 pub fn show(edit state: App) {
   // Drawing changes nothing, and no key undoes a chase that's under way.
   claim if handle never called { identical(state, old state) }
@@ -27,11 +34,20 @@ pub fn show(edit state: App) {
     state.chase().continues((old state).chase())
   }
 
-  ui.intercept_keys(event => handle(edit state, event))
-  draw(state)
+  ui.with_state(
+    "scrolls",
+    "panels",
+    Scrolls {},
+    try_decode<Scrolls>,
+    encode_to<Scrolls>,
+    (edit scrolls) => {
+      ui.intercept_keys(event => handle(edit state, edit scrolls.log, event))
+      draw(state, edit scrolls)
+    },
+  )
 }
 
-fn draw(state: App) {
+fn draw(state: App, edit scrolls: Scrolls) {
   // It doesn't find Loki by ending a copy of the chase, or by casting in one.
   claim Chase.give_up never called and Chase.let_escape never called and Chase.cast never called
   claim ui.quit never called
@@ -47,9 +63,9 @@ fn draw(state: App) {
     }
 
     if columns >= side_by_side_width {
-      ui.row(height: :fill, () => panels(state, :fixed(log_width)))
+      ui.row(height: :fill, () => panels(state, edit scrolls, :fixed(log_width)))
     } else {
-      ui.column(height: :fill, () => panels(state, :fill))
+      ui.column(height: :fill, () => panels(state, edit scrolls, :fill))
     }
   })
 
@@ -64,7 +80,7 @@ fn draw(state: App) {
 }
 
 // Returns whether it took the event.
-fn handle(edit state: App, event: Event) -> Bool {
+fn handle(edit state: App, edit log: Scroll, event: Event) -> Bool {
   spec was = old state
   spec was_under_way = was.chase().outcome is :under_way
   spec is_g = event is :key(:char('g' | 'G'), :plain)
@@ -100,9 +116,10 @@ fn handle(edit state: App, event: Event) -> Bool {
   }
 
   match event {
-    :key(key, :plain) => press(edit state, key)
-    :key(:char('h'), :ctrl) => press(edit state, :backspace)  // That's how some terminals send it.
-    :key(:char('c'), :ctrl) => false                          // It's left to interrupt the program.
+    :key(key, :plain) => press(edit state, edit log, key)
+    // That's how some terminals send it.
+    :key(:char('h'), :ctrl) => press(edit state, edit log, :backspace)
+    :key(:char('c'), :ctrl) => false  // It's left to interrupt the program.
     :key(_, _) if state.menu is not :closed => {
       state.menu = :closed
       true
@@ -113,7 +130,7 @@ fn handle(edit state: App, event: Event) -> Bool {
 }
 
 // Returns whether it took the key. Page Up and Page Down are left for the side panel.
-fn press(edit state: App, key: Key) -> Bool {
+fn press(edit state: App, edit log: Scroll, key: Key) -> Bool {
   spec was = old state
   spec was_under_way = was.chase().outcome is :under_way
 
@@ -140,13 +157,13 @@ fn press(edit state: App, key: Key) -> Bool {
     :backspace if is_under_way => state.erase_letter()
     :enter if is_under_way => {
       state.cast_typed_word()
-      ui.scroll_to(cast_log.list_name, state.chase().clues.size)
+      log = Scroll.at_end()
     }
 
     // This isn't Enter or a letter, so that someone who types ahead doesn't miss the route.
     :char(' ') if not is_under_way => state.go_on()
-    :up => ui.scroll_by(cast_log.list_name, -1)
-    :down => ui.scroll_by(cast_log.list_name, 1)
+    :up => log.move(-1)
+    :down => log.move(1)
     :escape => state.menu = :open
     else => return false
   }
@@ -201,9 +218,9 @@ fn title_line(best: Size?) {
   })
 }
 
-fn panels(state: App, width_of_log: ui.Length) {
-  cast_log.show(state.chase(), width_of_log)
-  side_panel.show(state)
+fn panels(state: App, edit scrolls: Scrolls, width_of_log: ui.Length) {
+  cast_log.show(state.chase(), edit scrolls.log, width_of_log)
+  side_panel.show(state, edit scrolls.side)
 }
 
 // Says what has just happened.
@@ -301,24 +318,24 @@ fn key_help(state: App) -> List<Run> {
 
 // Nothing calls this. It's here to prove that typing any word in the list, and then Enter, casts
 // it, unless a hunt can't be saved.
-pub fn casts_what_is_typed(edit state: App, net: Word) -> ProofOnly<Bool> {
+pub fn casts_what_is_typed(edit state: App, edit log: Scroll, net: Word) -> ProofOnly<Bool> {
   require state.chase().outcome is :under_way and state.menu is :closed and state.typed.is_empty()
   require state.chase().words.has(net)
 
   claim result
 
   spec before = state
-  _ = press(edit state, :char(Char(net.letters[0])))
-  _ = press(edit state, :char(Char(net.letters[1])))
-  _ = press(edit state, :char(Char(net.letters[2])))
-  _ = press(edit state, :char(Char(net.letters[3])))
-  _ = press(edit state, :enter)
+  _ = press(edit state, edit log, :char(Char(net.letters[0])))
+  _ = press(edit state, edit log, :char(Char(net.letters[1])))
+  _ = press(edit state, edit log, :char(Char(net.letters[2])))
+  _ = press(edit state, edit log, :char(Char(net.letters[3])))
+  _ = press(edit state, edit log, :enter)
   proof_only(state.has_played(before, :cast(net)))
 }
 
 // Nothing calls this either. It proves that typing any other letters, however few or many, and then
 // Enter, costs nothing.
-pub fn refuses_what_is_mistyped(edit state: App, letters: [u8]) {
+pub fn refuses_what_is_mistyped(edit state: App, edit log: Scroll, letters: [u8]) {
   require state.chase().outcome is :under_way and state.menu is :closed and state.typed.is_empty()
   require every letter in letters { letter is 'a'..='z' | 'A'..='Z' }
   proved require every net in state.chase().words {
@@ -335,8 +352,8 @@ pub fn refuses_what_is_mistyped(edit state: App, letters: [u8]) {
       state.typed.size > 4
     }
 
-    _ = press(edit state, :char(Char(letter)))
+    _ = press(edit state, edit log, :char(Char(letter)))
   }
 
-  _ = press(edit state, :enter)
+  _ = press(edit state, edit log, :enter)
 }
