@@ -1,7 +1,7 @@
 # Notes
 
 ## Open questions about the spec
-None.
+- Should a key, click or paste in a window that's too small close "Give up?" or "Quit?"? Rule 9 allows none between the question and its answer, but the ticket says that no input does anything there, and that enlarging shows the game as it was. So it doesn't: the question is shown again, and the next key answers it.
 
 ## Rules that must always hold
 1. Loki is always at a word in the built-in list, and each move changes exactly one letter.
@@ -33,6 +33,7 @@ None.
 - Alt with a key counts as Esc and then that key. So Alt-Backspace opens the menu and closes it again, and erases nothing.
 - Pasted text is ignored, as is any key that the terminal library doesn't know, such as the keypad's 5 without Num Lock. Neither closes the menu or a question.
 - A panel's border, heading and scrollbar count as the panel, for the wheel.
+- In a window that's too small, Ctrl-Z does nothing either.
 - The log leaves out its heading when it has only one row.
 - The best score of single chases lasts until the program ends. It isn't saved, and has nothing to do with the hunt's record.
 - Between two reaches, the screen names the one that was just cleared. No chase is under way, so there's nothing to give up, and one Q in the menu quits.

@@ -19,6 +19,8 @@ pub const down = "\x1b[B"
 pub const page_up = "\x1b[5~"
 pub const page_down = "\x1b[6~"
 
+pub fn paste(text: Str) -> Text { "\x1b[200~{text}\x1b[201~" }
+
 // A terminal's report of the mouse at this cell. Button 0 is the left one.
 pub fn mouse(button: Int, at: (Int, Int)) -> Text { "\x1b[<{button};{at.0 + 1};{at.1 + 1}M" }
 

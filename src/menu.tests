@@ -111,7 +111,7 @@ test "pasted text doesn't answer a question" {
 }
 
 test "a small window shows which key confirms" {
-  var game = Game.new(each((40, 12), (80, 8), (30, 4)))
+  var game = Game.new(each((40, 12), (64, 9)))
   letter = each("G", "Q")
   expect game.press(escape + letter).contains("Press {letter} again")
 }

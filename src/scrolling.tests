@@ -72,8 +72,8 @@ test "paging either way skips nothing in the rules, the hiding places or the rou
   keys =
     each("", "{early_casts}\t", "{close_casts}\t", "{late_casts}{late_casts}{late_casts}\x1bgg")
 
-  // These start at the shortest window in which the panel has a row, in each layout.
-  size = each((80, each(8..=13)), (40, each(11..=18)))
+  // These start at the shortest window that the game allows, in each layout.
+  size = each((80, each(9..=13)), (40, each(12..=18)))
   var (game, whole) = shrunk(keys, 1, size)
   expect whole.size > 10
   expect scroll_through(edit game, 1, page_down) == whole

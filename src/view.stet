@@ -11,6 +11,7 @@ import ./rules { Rules }
 import ./scene
 import ./scroll { Scroll }
 import ./side_panel
+import ./window
 import ./word { Word }
 
 const log_width = 31
@@ -19,10 +20,7 @@ const menu_width = 38
 // The picture of the river is left out if the panels would have fewer rows than this.
 const min_panel_rows = 12
 
-// In a window that's narrower than this, the panels go one above the other.
-const side_by_side_width = 64
-
-// How far each panel is scrolled.
+// How far each panel is scrolled. This is kept even while the window is too small to show them.
 type Scrolls { log: Scroll = Scroll.at_end(), side: Scroll = Scroll.at_top() }
 
 Scrolls is Bytes
@@ -40,10 +38,10 @@ pub fn show(edit state: App) {
     Scrolls {},
     try_decode<Scrolls>,
     encode_to<Scrolls>,
-    (edit scrolls) => {
+    (edit scrolls) => window.if_large_enough(() => {
       ui.intercept_keys(event => handle(edit state, edit scrolls.log, event))
       draw(state, edit scrolls)
-    },
+    }),
   )
 }
 
@@ -62,7 +60,7 @@ fn draw(state: App, edit scrolls: Scrolls) {
       scene.show(state.chase())
     }
 
-    if columns >= side_by_side_width {
+    if columns >= window.side_by_side_width {
       ui.row(height: :fill, () => panels(state, edit scrolls, :fixed(log_width)))
     } else {
       ui.column(height: :fill, () => panels(state, edit scrolls, :fill))
