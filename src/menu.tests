@@ -1,5 +1,5 @@
 // A chase isn't given up or quit by a slip of the fingers.
-import ./game { Game, down, escape, page_down, page_up, up }
+import ./game { Game, down, escape, mouse, page_down, page_up, paste, up }
 import ./helpers { from_maps }
 
 // A terminal sends Alt with a key as Esc and then that key.
@@ -104,10 +104,21 @@ test "once the chase is over, G and Space only close the menu" {
   expect game.press(escape + each("g", " ")) == ended
 }
 
-test "pasted text doesn't answer a question" {
-  var game = Game.new()
-  asked = game.press("{escape}g")
-  expect game.press("\x1b[200~g\x1b[201~") == asked
+test "a click or a paste closes the question, so the next word doesn't answer it" {
+  var game = Game.hunting(seed: 0)
+  chasing = game.press("FISH\r")
+  _ = game.press("{escape}G")
+  expect game.press(each(mouse(0, (0, 0)), mouse(0, (40, 11)), paste("pike"), paste("g")))
+    == chasing
+
+  cast = game.press("GALA\r")
+  expect cast.contains("2 #GALA  3 away") and cast.contains("28 casts left")
+}
+
+test "after Esc, Q and a paste, Q is only a letter" {
+  var game = Game.hunting(seed: 0)
+  expect game.press("FISH\r{escape}Q{paste("pike")}Q").contains("Cast a net at  Q _ _ _")
+  expect not game.session.has_quit()
 }
 
 test "a small window shows which key confirms" {
