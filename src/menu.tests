@@ -1,5 +1,5 @@
 // A chase isn't given up or quit by a slip of the fingers.
-import ./game { Game, down, escape, mouse, page_down, page_up, paste, up }
+import ./game { Game, down, escape, mouse, page_down, page_up, paste, up, wheel_down, wheel_up }
 import ./helpers { from_maps }
 
 // A terminal sends Alt with a key as Esc and then that key.
@@ -36,8 +36,11 @@ test "quitting a chase that's under way takes a second Q" {
   expect game.session.has_quit()
 }
 
-// The last few are Ctrl-G, Ctrl-Q, Shift-Tab and Page Down.
-const stray_keys = [
+// The keypad's 5 without Num Lock, which the terminal library doesn't know.
+const unknown_key = "\x1b[E"
+
+// The four after Backspace are Ctrl-G, Ctrl-Q, Shift-Tab and Page Down.
+const stray_keys: List<Text> = [
   escape,
   "g",
   "G",
@@ -51,6 +54,10 @@ const stray_keys = [
   "\x11",
   "\x1b[Z",
   page_down,
+  unknown_key,
+  paste("g"),
+  mouse(0, (0, 0)),
+  mouse(2, (40, 11)),
 ]
 
 test "whatever is pressed, a chase only ends at the answer to a question" (choices: List<u8>) {
@@ -77,19 +84,33 @@ test "either case confirms, whichever case asked" {
   expect game.session.has_quit()
 }
 
-const plain_keys = ["x", "é", " ", "\r", "\t", "\x7f", escape, up, down, page_up, page_down]
+const plain_keys: List<Text> = [
+  "x",
+  "é",
+  " ",
+  "\r",
+  "\t",
+  "\x7f",
+  escape,
+  up,
+  down,
+  page_up,
+  page_down,
+]
 
 // These are Ctrl-G, Ctrl-Q, Ctrl-H, Ctrl-L, Ctrl-Z, Shift-Tab, Ctrl-Up and F1.
-const other_keys = ["\x07", "\x11", "\x08", "\x0c", "\x1a", "\x1b[Z", "\x1b[1;5A", "\x1bOP"]
+const other_keys: List<Text> = [
+  "\x07", "\x11", "\x08", "\x0c", "\x1a", "\x1b[Z", "\x1b[1;5A", "\x1bOP",
+]
 
-test "any other key closes the menu or the question, and does nothing else" {
+test "any other key or a paste closes the menu or the question, and does nothing else" {
   set_time_limit(120s)
   var game = Game.new((80, 12))
 
   // Both panels could scroll either way, and Enter would cast a net.
   before = game.press("lynx\r".repeat(8) + "\t{up}{page_down}fish")
   for opened in [escape, "{escape}g", "{escape}q"] {
-    for key in plain_keys[..] + other_keys {
+    for key in plain_keys + other_keys + [unknown_key, paste(""), paste("g\r")] {
       expect game.press(opened) != before and game.press(key) == before
     }
   }
@@ -119,6 +140,28 @@ test "after Esc, Q and a paste, Q is only a letter" {
   var game = Game.hunting(seed: 0)
   expect game.press("FISH\r{escape}Q{paste("pike")}Q").contains("Cast a net at  Q _ _ _")
   expect not game.session.has_quit()
+}
+
+// These are the left, middle, right and back buttons, and the left with Shift and with Ctrl.
+const buttons = [0, 1, 2, 128, 4, 16]
+
+test "any button closes the menu or the question from any cell, and the rest of the mouse doesn't" {
+  set_time_limit(120s)
+  size = each((80, 24), (40, 12))
+  opened = escape + each("", "g", "q")
+  var game = Game.hunting(size)
+  before = game.press("lynx\r".repeat(20) + "\t{up}{up}{page_down}fish")
+  for row in 0..size.1 {
+    // Among these columns are both scrollbars, and the menu's borders.
+    for column in [0, 1, 21, 29, size.0 / 2, size.0 - 2, size.0 - 1] {
+      at = (column, row)
+      asked = game.press(opened)
+      (release, drag, move) = (mouse(0, at).replace("M", "m"), mouse(32, at), mouse(35, at))
+      expect game.press(release + drag + move + wheel_up(at) + mouse(66, at)) == asked
+      expect game.press(wheel_down(at)) == asked
+      expect game.press(mouse(buttons[(row + column) % buttons.size], at)) == before
+    }
+  }
 }
 
 test "a small window shows which key confirms" {

@@ -96,8 +96,12 @@ fn handle(edit state: App, edit log: Scroll, event: Event) -> Bool {
   claim (ui.quit called)
     == (is_q and (was.menu is :asking_to_quit or (was.menu is :open and not was_under_way)))
 
-  // Only G or Q in the menu asks, and any other key closes the menu or the question.
-  claim if event is not :key(_, _) or event is :key(:char('c'), :ctrl) {
+  // Only G or Q in the menu asks. Any other key, known or not, closes the menu or the question, as
+  // does a paste or the press of a button. Nothing else does.
+  spec is_press = event is :mouse(mouse) and mouse.act is :press(_)
+  claim if was.menu is not :closed and (is_press or event is :paste(_) | :unknown(_)) {
+    result and state.menu is :closed
+  } else if event is not :key(_, _) or event is :key(:char('c'), :ctrl) {
     not result and identical(state, was)
   } else if was.menu is :closed {
     state.menu == if event is :key(:escape, :plain) { Menu.open } else { Menu.closed }
