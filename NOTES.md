@@ -12,7 +12,7 @@
 6. The list of hiding places always includes the true one, and he could be at each of them, given all the rules, which in a hunt are that reach's, and what I've been told. It depends on nothing else.
 7. A mistyped word costs me nothing, whatever its length, and any word in the chase's list is cast as I typed it.
 8. In a window of at least 40 by 12, or 64 by 9, I can scroll to every cast and to all of the other panel, and scrolling by key or wheel skips nothing.
-9. A chase under way is given up, or quit from the menu, only when I've been asked and have confirmed it.
+9. A chase under way is given up, or quit from the menu, only when I've been asked and have confirmed it, with no other key, click or paste after the question.
 10. Stopping and resuming changes nothing: a hunt goes on exactly as it would have, Loki's later choices included.
 11. My casts left are always 30, plus 20 for each of the first three reaches cleared, less every cast made. I never cast with none left.
 12. The record never gets worse.
@@ -31,7 +31,8 @@
 - Enter leaves fewer than four letters at the prompt, to be finished. It empties the prompt of anything else, even a cast that couldn't be saved.
 - Ctrl-Z and Ctrl-L count as other keys in the menu and at its questions, so there they only close it.
 - Alt with a key counts as Esc and then that key. So Alt-Backspace opens the menu and closes it again, and erases nothing.
-- Pasted text is ignored, as is any key that the terminal library doesn't know, such as the keypad's 5 without Num Lock. Neither closes the menu or a question.
+- Pasted text never reaches the prompt. A key that the terminal library doesn't know, such as the keypad's 5 without Num Lock, closes the menu or a question like any other.
+- The wheel scrolls nothing while the menu or a question is open.
 - A panel's border, heading and scrollbar count as the panel, for the wheel.
 - In a window that's too small, Ctrl-Z does nothing either.
 - The log leaves out its heading when it has only one row.

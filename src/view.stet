@@ -38,11 +38,34 @@ pub fn show(edit state: App) {
     Scrolls {},
     try_decode<Scrolls>,
     encode_to<Scrolls>,
-    (edit scrolls) => window.if_large_enough(() => {
-      ui.intercept_keys(event => handle(edit state, edit scrolls.log, event))
-      draw(state, edit scrolls)
-    }),
+    (edit scrolls) => window.if_large_enough(() => show_game(edit state, edit scrolls)),
   )
+}
+
+// The menu isn't a `ui.dialog`, since that would hide from us the clicks outside it.
+fn show_game(edit state: App, edit scrolls: Scrolls) {
+  ui.intercept_keys(event => handle(edit state, edit scrolls.log, event))
+  listen_to_mouse(edit state, edit scrolls.log)
+
+  is_in_menu = state.menu is not :closed
+  ui.column(height: :fill, style: if is_in_menu { look.faint } else { look.plain }, () => {
+    // Behind the menu, the wheel only scrolls a copy.
+    var spare = copy scrolls
+    if is_in_menu { draw(state, edit spare) } else { draw(state, edit scrolls) }
+  })
+
+  if is_in_menu {
+    ui.overlay(:center, width: :fixed(menu_width), () => {
+      listen_to_mouse(edit state, edit scrolls.log)
+      draw_menu(state)
+    })
+  }
+}
+
+// Handles the mouse over the element that encloses this call, and any key that the library doesn't
+// know. `intercept_keys` gets neither.
+fn listen_to_mouse(edit state: App, edit log: Scroll) {
+  ui.on_event(event => event is :mouse(_) | :unknown(_) and handle(edit state, edit log, event))
 }
 
 fn draw(state: App, edit scrolls: Scrolls) {
@@ -73,8 +96,6 @@ fn draw(state: App, edit scrolls: Scrolls) {
     if state.mode is :hunt(hunt) and hunt.is_over() { ui.styled_text(hunt_text.tally(hunt)) }
     ui.styled_text(key_help(state), wraps: false)
   })
-
-  menu(state)
 }
 
 // Returns whether it took the event.
@@ -122,14 +143,14 @@ fn handle(edit state: App, edit log: Scroll, event: Event) -> Bool {
     // That's how some terminals send it.
     :key(:char('h'), :ctrl) => press(edit state, edit log, :backspace)
     :key(:char('c'), :ctrl) => false  // It's left to interrupt the program.
-    :key(_, _) if state.menu is not :closed => {
-      state.menu = :closed
-      true
-    }
-
+    :key(_, _) | :unknown(_) | :paste(_) => close_menu(edit state)
+    :mouse(click) if click.act is :press(_) => close_menu(edit state)
     else => false
   }
 }
+
+// Returns whether the menu or a question was open.
+fn close_menu(edit state: App) -> Bool { replace(edit state.menu, :closed) is not :closed }
 
 // Returns whether it took the key. Page Up and Page Down are left for the side panel.
 fn press(edit state: App, edit log: Scroll, key: Key) -> Bool {
@@ -185,10 +206,13 @@ fn press_in_menu(edit state: App, key: Key) {
   }
 }
 
-fn menu(state: App) {
+fn draw_menu(state: App) {
+  claim Chase.give_up never called and Chase.let_escape never called and Chase.cast never called
+  claim ui.quit never called
+
   match state.menu {
     :closed => {}
-    :open => ui.dialog("menu", "On the bank", width: :fixed(menu_width), () => {
+    :open => box("On the bank", () => {
       if state.chase().outcome is :under_way { menu_item("G", "give up, and see his route") }
       menu_item("Q", "quit")
       menu_item("Esc", "back to the river")
@@ -201,11 +225,15 @@ fn menu(state: App) {
 }
 
 fn question(title: Str, key: Str, action: Str, state: App, in_a_hunt: Str) {
-  ui.dialog("question", title, width: :fixed(menu_width), () => {
+  box(title, () => {
     ui.styled_text([run("Press "), run(key, look.strong), run(" again to {action}.")])
     if state.mode is :hunt(_) { ui.text(in_a_hunt) }
     ui.text("Any other key goes back.", style: look.faint)
   })
+}
+
+fn box(title: Str, children: fn()) {
+  ui.panel(title, padding: (1, 0), border_style: ui.theme().focus, children)
 }
 
 fn menu_item(key: Str, action: Str) {
