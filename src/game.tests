@@ -28,11 +28,12 @@ pub fn wheel_up(at: (Int, Int)) -> Text { mouse(64, at) }
 
 pub fn wheel_down(at: (Int, Int)) -> Text { mouse(65, at) }
 
-pub data FakeSaves { contents: List<u8> = [], is_broken: Bool = false }
+pub data FakeSaves { contents: List<u8> = [], is_broken: Bool = false, has_changed: Bool = false }
 
 FakeSaves is Saves {
   fn save(edit self, history: History) -> Saves.save {
     if @is_broken { return :failed }
+    if @has_changed { return :changed }
     @contents = saved_hunt.encode(history)
     :saved
   }

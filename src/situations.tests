@@ -13,6 +13,7 @@ pub type Situation =
   | chase_given_up
   | hunt_under_way
   | save_failed
+  | file_changed
   | reach_cleared
   | out_of_casts
   | given_up_at_the_falls
@@ -38,13 +39,18 @@ pub fn Situation.game(self) -> Game {
     :reach_cleared => winning_casts
     :out_of_casts => "LYNX\r".repeat(30)
     :given_up_at_the_falls => keys_to_win(but_last: 1) + "{escape}gg"
-    :hunt_won => keys_to_win(but_last: 0)
+    :hunt_won | :file_changed => keys_to_win(but_last: 0)
   })
 
   if self is :chase_won { _ = game.win() }
   if self is :save_failed {
     game.saves.is_broken = true
     _ = game.press("CARP\r")
+  }
+
+  if self is :file_changed {
+    game.saves.has_changed = true
+    _ = game.press(" ")
   }
 
   game
