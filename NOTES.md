@@ -20,6 +20,7 @@
 14. A file that isn't a sound saved hunt, or that another hunt is using, is left as it was. Without `--hunt`, no file is touched.
 15. No word ever leaves the river, and no word is in it twice.
 16. A hunt never overwrites a file that has changed since it last read or wrote it, unless the change comes during the save itself.
+17. In a large enough window, the sentence about a cast, a refusal or an ending is whole, as are the casts made, the reach and the casts left. The key help always says what Esc does.
 
 ## Other rules that a player would notice
 - A turn goes in this order: the new net lands and the oldest is lifted, its distance from Loki is told, and then he moves.
@@ -35,6 +36,7 @@
 - The wheel scrolls nothing while the menu or a question is open.
 - A panel's border, heading and scrollbar count as the panel, for the wheel.
 - In a window that's too small, Ctrl-Z does nothing either.
+- Where the key help doesn't fit, "hiding places" becomes "places", and then the keys for scrolling are left out.
 - The log leaves out its heading when it has only one row.
 - The best score of single chases lasts until the program ends. It isn't saved, and has nothing to do with the hunt's record.
 - Between two reaches, the screen names the one that was just cleared. No chase is under way, so there's nothing to give up, and one Q in the menu quits.

@@ -17,6 +17,9 @@ import ./word { Word }
 const log_width = 31
 const menu_width = 38
 
+// The news has at least this many rows, so that the panels seldom change their height.
+const min_news_rows = 2
+
 // The picture of the river is left out if the panels would have fewer rows than this.
 const min_panel_rows = 12
 
@@ -90,12 +93,14 @@ fn draw(state: App, edit scrolls: Scrolls) {
     }
   })
 
-  ui.column(padding: (1, 0), () => {
-    ui.column(height: :fixed(2), () => ui.styled_text(news(state)))
+  ui.column(padding: (1, 0), () => ui.with_size(height: :fit, (columns, _) => {
+    sentence = news(state)
+    rows = max(tui.wrap(sentence, max(columns, 1)).size, min_news_rows)
+    ui.column(height: :fixed(rows), () => ui.styled_text(sentence))
     if state.chase().outcome is :under_way { prompt(state.typed) }
     if state.mode is :hunt(hunt) and hunt.is_over() { ui.styled_text(hunt_text.tally(hunt)) }
-    ui.styled_text(key_help(state), wraps: false)
-  })
+    ui.styled_text(key_help(state, columns), wraps: false)
+  }))
 }
 
 // Returns whether it took the event.
@@ -330,11 +335,23 @@ fn prompt(typed: Str) {
   })
 }
 
-fn key_help(state: App) -> List<Run> {
+// Returns the longest form of the help that fits. Each says what Esc does.
+fn key_help(state: App, width: Size) -> List<Run> {
+  scrolling = [("↑↓ PgUp PgDn", "scroll")]
+  short = main_keys(state, "places")
+  for keys in [main_keys(state, "hiding places") + scrolling, short + scrolling] {
+    if tui.row_width(key_list(keys)) <= width { return key_list(keys) }
+  }
+
+  key_list(short)
+}
+
+// `places` is what to call the hiding places.
+fn main_keys(state: App, places: Str) -> List<(Str, Str)> {
   var keys = List<(Str, Str)>()
   if state.chase().outcome is :under_way {
     keys.push(("Enter", "cast"))
-    keys.push(("Tab", if state.shows_hiding_places { "rules" } else { "hiding places" }))
+    keys.push(("Tab", if state.shows_hiding_places { "rules" } else { places }))
   } else if state.mode is :hunt(hunt) {
     keys.push(("Space", if hunt.is_over() { "new hunt" } else { "next reach" }))
   } else {
@@ -342,8 +359,14 @@ fn key_help(state: App) -> List<Run> {
   }
 
   keys.push(("Esc", "menu"))
-  keys.push(("↑↓ PgUp PgDn", "scroll"))
-  keys.flat_map(((key, action)) => [run(key, look.strong), run(" {action}   ", look.faint)])
+  keys
+}
+
+fn key_list(keys: [(Str, Str)]) -> List<Run> {
+  var runs =
+    keys.flat_map(((key, action)) => [run(key, look.strong), run(" {action}   ", look.faint)])
+  tui.trim_row_end(edit runs)
+  runs
 }
 
 // Nothing calls this. It's here to prove that typing any word in the list, and then Enter, casts
