@@ -1,6 +1,6 @@
 // The part of a panel that scrolls. term_ui's own lists won't do, since the wheel over their
 // scrollbars moves them three rows, however few they show.
-import bytes { Bytes }
+import json { Json }
 import extra/term_ui as ui
 import extra/tui { Event, Run }
 import ./look
@@ -19,7 +19,7 @@ pub type Scroll {
   height: Size = 0,
 }
 
-pub Scroll is Bytes
+pub Scroll is Json
 
 pub fn Scroll.at_top() -> Scroll { Scroll {} }
 

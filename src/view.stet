@@ -1,5 +1,5 @@
 // How the screen is laid out, and what each key does.
-import bytes { Bytes, encode_to, try_decode }
+import json { Json }
 import extra/term_ui as ui
 import extra/tui { Event, Key, Run }
 import ./app { App, Menu }
@@ -26,7 +26,8 @@ const min_panel_rows = 12
 // How far each panel is scrolled. This is kept even while the window is too small to show them.
 type Scrolls { log: Scroll = Scroll.at_end(), side: Scroll = Scroll.at_top() }
 
-Scrolls is Bytes
+// The library keeps it in memory as bytes. If it were Bytes, it would count as saved data.
+Scrolls is Json
 
 pub fn show(edit state: App) {
   // Drawing changes nothing, and no key undoes a chase that's under way.
@@ -39,8 +40,8 @@ pub fn show(edit state: App) {
     "scrolls",
     "panels",
     Scrolls {},
-    try_decode<Scrolls>,
-    encode_to<Scrolls>,
+    kept => json.try_decode<Scrolls>(try kept.utf8()),
+    (scrolls, edit kept) => kept.extend(json.encode(scrolls)),
     (edit scrolls) => window.if_large_enough(() => show_game(edit state, edit scrolls)),
   )
 }
@@ -145,7 +146,7 @@ fn handle(edit state: App, edit log: Scroll, event: Event) -> Bool {
 
   match event {
     :key(key, :plain) => press(edit state, edit log, key)
-    // That's how some terminals send it.
+    // Some terminals send Backspace as Ctrl-H.
     :key(:char('h'), :ctrl) => press(edit state, edit log, :backspace)
     :key(:char('c'), :ctrl) => false  // It's left to interrupt the program.
     :key(_, _) | :unknown(_) | :paste(_) => close_menu(edit state)
