@@ -4,16 +4,17 @@ import extra/term_ui as ui
 import extra/tui { Run }
 import ./app { App, resumed }
 import ./chase { Chase, Clue, rerouted }
-import ./game { Game, escape, page_down, up }
+import ./game { Game, escape, page_down, up, wheel_down }
 import ./helpers { sensible_net }
 import ./rules { Rules }
 import ./word { Word }
 
 // These reach both panels, both refusals, the menu and its questions, and none casts a net.
-const looks_around = [
+const looks_around: List<Text> = [
   "",
   "\t",
   page_down,
+  wheel_down((35, 12)),
   up,
   "fi\r",
   "qq\r",

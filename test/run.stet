@@ -57,6 +57,14 @@ fn play_a_long_chase(program: exec.Command) {
   }
 
   wait_for(child, edit screen, "hiding places ─")
+
+  // The wheel goes back three casts from the eleven that are shown.
+  press(child, "\x1b[<64;10;12M")
+  wait_for(child, edit screen, "488  LYNX")
+
+  // A click closes the question, so the next G is only a letter.
+  press(child, "\x1bg\x1b[<0;1;1Mg")
+  wait_for(child, edit screen, "G _ _ _")
   press(child, "\x1bgg")
   wait_for(child, edit screen, "Loki's route")
   press(child, "\x1bq")
@@ -70,8 +78,9 @@ const reaches = [
   "grit sect whom gaol haul gals jade vape ease data hazy halo jack eave give jive jibe vibe",
 ]
 
-// Spends all 90 casts that a hunt can have, and is killed before the last of them.
-fn play_the_longest_hunt(command: exec.Command) {
+// Spends all 90 casts that a hunt can have, and is killed before the last of them. That one is
+// refused at first, since the file has changed.
+fn play_the_longest_hunt(command: exec.Command, file: Path) {
   first = start(command)
   var screen = tui.Pane.new(80, 24, 0)
   wait_for(first, edit screen, "30 casts left")
@@ -89,6 +98,14 @@ fn play_the_longest_hunt(command: exec.Command) {
   second = start(command)
   screen = tui.Pane.new(80, 24, 0)
   wait_for(second, edit screen, "53 #LYNX")
+
+  saved = io.read(file)
+  io.save(file, "hello")
+  press(second, "lynx\r")
+  wait_for(second, edit screen, "The save file has changed.")
+  if io.read_text(file) != "hello" { panic("the changed file was overwritten") }
+
+  io.save(file, saved)
   press(second, "lynx\r")
   wait_for(second, edit screen, "Pool 8 + Reeds 10 + Rapids 18 + Falls 54 = 90 in all")
   wait_for(second, edit screen, "record: 3 reaches in 36 casts")
@@ -101,6 +118,6 @@ fn main() {
   play_a_long_chase("{program}")
   io.with_temp_folder(folder => {
     file: Path = "{folder}/hunt"
-    play_the_longest_hunt("{program} --hunt --seed 0 --save {exec.any_argument(file)}")
+    play_the_longest_hunt("{program} --hunt --seed 0 --save {exec.any_argument(file)}", file)
   })
 }
