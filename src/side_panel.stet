@@ -100,6 +100,7 @@ fn turn_page(edit position: Scroll, event: Event) -> Bool {
 }
 
 fn wrapped(runs: [Run], width: Int) -> List<Row> {
+  // A pass that comes before the panel has been measured may have no room at all.
   var rows = tui.wrap(runs, max(width, 1))
   for edit row in rows { tui.trim_row_end(edit row) }
   rows

@@ -96,7 +96,7 @@ fn draw(state: App, edit scrolls: Scrolls) {
 
   ui.column(padding: (1, 0), () => ui.with_size(height: :fit, (columns, _) => {
     sentence = news(state)
-    rows = max(tui.wrap(sentence, max(columns, 1)).size, min_news_rows)
+    rows = max(tui.wrap(sentence, columns).size, min_news_rows)
     ui.column(height: :fixed(rows), () => ui.styled_text(sentence))
     if state.chase().outcome is :under_way { prompt(state.typed) }
     if state.mode is :hunt(hunt) and hunt.is_over() { ui.styled_text(hunt_text.tally(hunt)) }

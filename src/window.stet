@@ -31,6 +31,6 @@ fn show_notice() {
   // Ctrl-C is left to interrupt the program.
   ui.intercept_keys(event => event is not :key(:char('c'), :ctrl))
   ui.canvas((edit frame) => {
-    for at, row in tui.wrap([run(notice)], max(frame.columns, 1)) { frame.put_row(0, at, row) }
+    for at, row in tui.wrap([run(notice)], frame.columns) { frame.put_row(0, at, row) }
   })
 }
