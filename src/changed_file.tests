@@ -138,3 +138,15 @@ test "whatever is done to the file, a move is saved just if it's missing or as t
     kill(app)
   })
 }
+
+test "quitting leaves a changed file alone" with scenarios {
+  on_a_machine(() => {
+    app = start(seed_zero)
+    _ = press(app, "FISH\r", "29 casts left")
+    write_file("hunt", "hello")
+    _ = press(app, "BOLD\r", has_changed)
+    _ = press(app, "\x1bq", "The hunt is kept for next time.")
+    app.type_text("q")
+    expect app.wait_for_exit(5s) == 0 and read_file("hunt") == "hello"
+  })
+}

@@ -128,3 +128,11 @@ test "the rules panel explains the stock" {
   var game = Game.hunting()
   expect game.press(page_down.repeat(3)).contains("A hunt is four chases on one stock")
 }
+
+test "a reach that's given up before any cast is listed with none" {
+  var game = Game.hunting(seed: 0)
+  lost = game.press("{winning_casts} {escape}gg")
+  expect game.route() == ["CALL"] and lost.contains("│ CALL ")
+  expect lost.contains("Casts made: Pool 8 + Reeds 0 = 8 in all")
+  expect title(lost) == "The Reeds, reach 2 of 4 42 casts left record: 1 reach in 8 casts"
+}

@@ -53,3 +53,9 @@ test "it says so if there's no terminal" {
   Terminal.attached = false
   expect main() == 1 and Log.lines.any(line => line.contains("can't use the terminal"))
 }
+
+test "without HOME, a hunt has to be told where to save" {
+  Env.arguments = ["--hunt"]
+  expect main() == 1
+  expect Log.lines == ["salmon: can't find ~/.salmon-hunt without HOME, so use --save FILE"]
+}

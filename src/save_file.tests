@@ -36,3 +36,18 @@ test "wherever a save fails, the hunt doesn't take what it left for someone else
     expect io.read("hunt") == saved_hunt.encode(after_cast(hunt.history, "pike"))
   }
 }
+
+test "a save that failed before it compared the file doesn't make the same bytes this hunt's own" {
+  (file, hunt) = open("hunt", 0)
+  after_fish = after_cast(hunt.history, "fish")
+  with Saves = file {
+    Fs.denied = ["hunt"]
+    expect Saves.save(after_fish) is :failed
+    Fs.denied = []
+
+    // Another hunt makes the move that this one couldn't.
+    io.save("hunt", saved_hunt.encode(after_fish))
+    expect Saves.save(after_cast(hunt.history, "pike")) is :changed
+    expect io.read("hunt") == saved_hunt.encode(after_fish)
+  }
+}

@@ -186,3 +186,36 @@ test "wherever the pointer is, a notch moves that panel three rows, or as many a
     }
   }
 }
+
+test "the hiding places keep their row through a larger window, and go to the top after a cast" {
+  var game = Game.new(seed: 0)
+  expect panel_words(game.press("FISH\r\t{page_down}{page_down}"), 1)[0] == "BOON"
+  game.session.resize((200, 120))
+  expect panel_words(game.press(""), 1)[0] == "AKIN"
+  game.session.resize((80, 24))
+  expect panel_words(game.press(""), 1)[0] == "BOON"
+
+  after = game.press("PIKE\r")
+  expect after.contains(" 252 hiding places ") and panel_words(after, 1)[0] == "BABE"
+}
+
+// Returns the numbers of the casts that are in view.
+fn casts_shown(screen: Str) -> List<Int> {
+  content_rows(screen, 0).filter_map(row => row.cut(' ').0.to_int())
+}
+
+test "Enter brings the newest casts into view, even if the word is refused" {
+  var game = Game.new(seed: 0)
+  scrolled = game.press("LYNX\r".repeat(20) + up.repeat(20))
+  expect casts_shown(scrolled) == List.filled_by(11, at => 1 + at)
+
+  refused = game.press("QZXJ\r")
+  expect refused.contains("QZXJ isn't in this river")
+  expect casts_shown(refused) == List.filled_by(11, at => 10 + at)
+}
+
+test "once the chase is over, Enter leaves the log where it was scrolled to" {
+  var game = Game.new(seed: 0)
+  scrolled = game.press("LYNX\r".repeat(20) + "{escape}gg" + up.repeat(20))
+  expect casts_shown(scrolled)[0] == 1 and game.press("\r") == scrolled
+}

@@ -53,3 +53,13 @@ test "Ctrl-C quits in a small window" {
   _ = game.press("\x03")
   expect game.session.has_quit()
 }
+
+test "input in a small window leaves the question open" {
+  var game = Game.hunting(seed: 0)
+  _ = game.press("FISH\r{escape}G")
+  game.session.resize((39, 24))
+  _ = game.press("X{paste("g")}{mouse(0, (0, 0))}")
+  game.session.resize((80, 24))
+  expect game.press("").contains("Give up?")
+  expect game.press("G").contains("SAME → DAME") and game.route() == ["SAME", "DAME"]
+}

@@ -1,5 +1,6 @@
 // Types into the built program, PROGRAM, on a terminal of its own, and checks what it draws.
 import exec
+import file_details
 import io
 import settings
 import tasks
@@ -18,6 +19,7 @@ fn start(command: exec.Command) -> exec.Child {
   options = exec.Start {
     input: :terminal,
     output: :terminal,
+    error: :terminal,
     rows: 24,
     columns: 80,
     input_permit: exec.any_input(),
@@ -40,6 +42,12 @@ fn expect_exit(child: exec.Child, code: Int) {
   if not (exec.wait_for_end(child) is :exited(ended) and ended == code) {
     panic("it didn't exit with {code}")
   }
+}
+
+// Quits a chase that's under way.
+fn quit(child: exec.Child) {
+  press(child, "\x1bqq")
+  expect_exit(child, 0)
 }
 
 fn play_a_long_chase(program: exec.Command) {
@@ -113,11 +121,48 @@ fn play_the_longest_hunt(command: exec.Command, file: Path) {
   expect_exit(second, 0)
 }
 
+fn program_path() -> Setting { settings.text("PROGRAM") else panic("PROGRAM isn't set") }
+
+fn hunt_on(file: Path) -> exec.Command {
+  "{program_path()} --hunt --seed 0 --save {exec.any_argument(file)}"
+}
+
+// A symbolic link counts as the file that it leads to.
+fn hunt_through_a_link(file: Path, link: Path) {
+  first = start(hunt_on(file))
+  var screen = tui.Pane.new(80, 24, 0)
+  wait_for(first, edit screen, "30 casts left")
+  press(first, "fish\r")
+  wait_for(first, edit screen, "29 casts left")
+  file_details.make_symlink(file, link)
+
+  // This screen is wide, so that the message isn't wrapped.
+  rival = start(hunt_on(link))
+  screen = tui.Pane.new(1000, 24, 0)
+  wait_for(rival, edit screen, "is in use by another hunt")
+  expect_exit(rival, 1)
+  quit(first)
+
+  second = start(hunt_on(link))
+  screen = tui.Pane.new(80, 24, 0)
+  wait_for(second, edit screen, "29 casts left")
+  press(second, "pike\r")
+  wait_for(second, edit screen, "28 casts left")
+  quit(second)
+  _ = file_details.link_target(link) catch _ { panic("the link was replaced") }
+  if io.exists("{link}.lock") { panic("the link has a lock of its own") }
+
+  third = start(hunt_on(file))
+  screen = tui.Pane.new(80, 24, 0)
+  for text in ["1 #FISH", "2 #PIKE", "28 casts left"] { wait_for(third, edit screen, text) }
+  quit(third)
+}
+
 fn main() {
-  program = settings.text("PROGRAM") else panic("PROGRAM isn't set")
-  play_a_long_chase("{program}")
+  play_a_long_chase("{program_path()}")
   io.with_temp_folder(folder => {
     file: Path = "{folder}/hunt"
-    play_the_longest_hunt("{program} --hunt --seed 0 --save {exec.any_argument(file)}", file)
+    play_the_longest_hunt(hunt_on(file), file)
+    hunt_through_a_link("{folder}/linked", "{folder}/link")
   })
 }
