@@ -11,6 +11,7 @@ import ./mode { Saves }
 import ./move { Move }
 import ./rules { Rules }
 import ./saved_hunt
+import ./scroll { Scrolls }
 import ./view
 
 pub const escape = "\x1b"
@@ -39,7 +40,12 @@ FakeSaves is Saves {
   }
 }
 
-pub data Game { state: App, session: ui.Session, saves: FakeSaves = FakeSaves {} }
+pub data Game {
+  state: App,
+  session: ui.Session,
+  scrolls: Scrolls = Scrolls {},
+  saves: FakeSaves = FakeSaves {},
+}
 
 pub fn Game.new(size: (Int, Int) = (80, 24), seed: Int = 5) -> Game {
   Game { state: App.new(seed), session: ui.Session.new(size) }
@@ -59,8 +65,11 @@ pub fn Game.with_rules(rules: Rules, size: (Int, Int) = (80, 24), seed: Int = 5)
 pub fn Game.frame_after(edit self, keys: Str) -> Frame {
   @session.send_keys(keys, uses_alt: false)
   edit state = @state
+  edit scrolls = @scrolls
   with Saves = edit @saves {
-    @session.render((edit provider) => with ui.View = edit provider { view.show(edit state) })
+    @session.render((edit provider) => with ui.View = edit provider {
+      view.show(edit state, edit scrolls)
+    })
   }
 }
 

@@ -10,6 +10,7 @@ import extra/term_ui as ui
 import ./app { App }
 import ./mode { Saves }
 import ./save_file { Own, OwnContents, Problem }
+import ./scroll { Scrolls }
 import ./view
 
 // Chase Loki through a river of four-letter words.
@@ -24,13 +25,16 @@ Options is cli.Cli { seed as "--seed N", save as "--save FILE" }
 // How long the program has to finish after a signal such as SIGTERM.
 const time_to_stop = 5s
 
+// All that lasts from one event to the next.
+data Interface { app: App, scrolls: Scrolls = Scrolls {} }
+
 // Takes over the terminal, runs the view until it ends, and then puts the terminal back.
-fn run_on_screen(edit app: App) -> ui.Ending {
+fn run_on_screen(edit state: Interface) -> ui.Ending {
   // The game has no use for Alt, and a key that's typed quickly after Esc mustn't be lost.
   screen_options = ui.Options { uses_alt: false }
   (ending, received) = terminal.full_screen(time_to_stop, screen => with ScreenIo = screen.io() {
-    ui.run(edit app, screen_options, (edit draft, edit provider) => with ui.View = edit provider {
-      view.show(edit draft)
+    ui.run(edit state, screen_options, (edit draft, edit provider) => with ui.View = edit provider {
+      view.show(edit draft.app, edit draft.scrolls)
     })
   })
 
@@ -40,7 +44,8 @@ fn run_on_screen(edit app: App) -> ui.Ending {
 }
 
 fn play(take app: App) -> u8 {
-  ending = run_on_screen(edit app) catch e {
+  var state = Interface { app }
+  ending = run_on_screen(edit state) catch e {
     return io.report(1, "salmon: can't use the terminal: {e}")
   }
 

@@ -1,6 +1,5 @@
 // The part of a panel that scrolls. term_ui's own lists won't do, since the wheel over their
 // scrollbars moves them three rows, however few they show.
-import json { Json }
 import extra/term_ui as ui
 import extra/tui { Event, Run }
 import ./look
@@ -19,7 +18,9 @@ pub type Scroll {
   height: Size = 0,
 }
 
-pub Scroll is Json
+// How far each panel is scrolled. These are kept apart from the game's state, since drawing a panel
+// updates its Scroll, and must never change the game.
+pub data Scrolls { log: Scroll = Scroll.at_end(), side: Scroll = Scroll.at_top() }
 
 pub fn Scroll.at_top() -> Scroll { Scroll {} }
 

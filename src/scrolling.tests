@@ -1,7 +1,9 @@
 // A short window hides nothing: scrolling through a panel shows all that a tall window does.
+import server/scenarios
 import ./game { Game, down, escape, page_down, page_up, up, wheel_down, wheel_up }
 import ./helpers { from_fell }
 import ./hunting { unwrapped, winning_casts }
+import ./resuming { on_a_machine, press, quit, start }
 import ./situations { Situation, windows }
 
 // The columns and rows of a panel's border.
@@ -218,4 +220,16 @@ test "once the chase is over, Enter leaves the log where it was scrolled to" {
   var game = Game.new(seed: 0)
   scrolled = game.press("LYNX\r".repeat(20) + "{escape}gg" + up.repeat(20))
   expect casts_shown(scrolled)[0] == 1 and game.press("\r") == scrolled
+}
+
+test "the real program keeps a panel's row while the window is too small" with scenarios {
+  on_a_machine(() => {
+    app = start("--seed 0")
+    _ = press(app, "FISH\r\t{page_down}{page_down}", "BOON")
+    app.resize(39, 24)
+    _ = press(app, "", "Too small")
+    app.resize(80, 24)
+    expect panel_words(press(app, "", "Esc menu"), 1)[0] == "BOON"
+    quit(app)
+  })
 }

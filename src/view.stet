@@ -1,5 +1,4 @@
 // How the screen is laid out, and what each key does.
-import json { Json }
 import extra/term_ui as ui
 import extra/tui { Event, Key, Run }
 import ./app { App, Menu }
@@ -9,7 +8,7 @@ import ./hunt_text
 import ./look { capitals, casts, run }
 import ./rules { Rules }
 import ./scene
-import ./scroll { Scroll }
+import ./scroll { Scroll, Scrolls }
 import ./side_panel
 import ./window
 import ./word { Word }
@@ -23,27 +22,14 @@ const min_news_rows = 2
 // The picture of the river is left out if the panels would have fewer rows than this.
 const min_panel_rows = 12
 
-// How far each panel is scrolled. This is kept even while the window is too small to show them.
-type Scrolls { log: Scroll = Scroll.at_end(), side: Scroll = Scroll.at_top() }
-
-// The library keeps it in memory as bytes. If it were Bytes, it would count as saved data.
-Scrolls is Json
-
-pub fn show(edit state: App) {
+pub fn show(edit state: App, edit scrolls: Scrolls) {
   // Drawing changes nothing, and no key undoes a chase that's under way.
   claim if handle never called { identical(state, old state) }
   claim if (old state).chase().outcome is :under_way {
     state.chase().continues((old state).chase())
   }
 
-  ui.with_state(
-    "scrolls",
-    "panels",
-    Scrolls {},
-    kept => json.try_decode<Scrolls>(try kept.utf8()),
-    (scrolls, edit kept) => kept.extend(json.encode(scrolls)),
-    (edit scrolls) => window.if_large_enough(() => show_game(edit state, edit scrolls)),
-  )
+  window.if_large_enough(() => show_game(edit state, edit scrolls))
 }
 
 // The menu isn't a `ui.dialog`, since that would hide from us the clicks outside it.
