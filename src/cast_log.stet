@@ -6,9 +6,8 @@ import ./look { capitals, run }
 import ./scroll { Scroll }
 import ./word
 
-pub fn show(current: Chase, edit scroll: Scroll, width: ui.Length) {
-  ui.panel("Your casts", width: width, height: :fill, () => {
-    ui.on_event(event => scroll.turn_wheel(event))
+pub fn show(current: Chase, edit scroll: Scroll) {
+  ui.panel("Your casts", height: :fill, () => {
     ui.with_size((_, rows) => {
       // The heading gives way to a cast.
       if rows > 1 { ui.label("     net   he was  changed", style: look.faint) }

@@ -1,12 +1,10 @@
 // The part of a panel that scrolls. term_ui's own lists won't do, since the wheel over their
 // scrollbars moves them three rows, however few they show.
 import extra/term_ui as ui
-import extra/tui { Event, Run }
+import extra/tui { Run }
 import ./look
 
 pub const bar_width = 1
-
-const wheel_rows = 3
 
 pub type Scroll {
   // Whether it stays at the end, once it's there, as rows are added or the window changes.
@@ -42,18 +40,6 @@ pub fn Scroll.move(edit self, rows: Int) {
 
   top = (@top() + rows.clamp(-@height, @height)).clamp(0, @last_top())
   @position = if @follows_end and top == @last_top() { none } else { top }
-}
-
-// Returns whether the event was a notch of the wheel.
-pub fn Scroll.turn_wheel(edit self, event: Event) -> Bool {
-  :mouse(mouse) = event else return false
-  match mouse.act {
-    :scroll_up => @move(-wheel_rows)
-    :scroll_down => @move(wheel_rows)
-    else => return false
-  }
-
-  true
 }
 
 // Fills the room that's left with the rows that are in view, and a scrollbar.

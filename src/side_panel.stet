@@ -1,13 +1,13 @@
 // The panel beside the casts. It has the rules or the hiding places during a chase, and Loki's
 // route after one.
 import extra/term_ui as ui
-import extra/tui { Event, Run }
+import extra/tui { Run }
 import ./app { App }
 import ./chase { Chase }
 import ./hunt
 import ./look { capitals, run }
 import ./rules { Rules }
-import ./scroll { Scroll }
+import ./scroll { Scroll, bar_width }
 import ./word { Word }
 
 type Row = List<Run>
@@ -15,21 +15,18 @@ type Row = List<Run>
 // This is left blank on each side of the text.
 const margin = " "
 
-// How far Page Up and Page Down scroll, unless the panel has fewer rows than this.
-const page_rows = 4
-
 // With more hiding places than this, they're packed into rows without their ways out.
 const max_detailed_places = 30
 
 const about_the_stock = "A hunt is four chases on one stock of casts. Each catch but the last adds {hunt.reward}. Run out, and the hunt is lost."
 
-pub fn show(state: App, edit position: Scroll) {
+pub fn show(state: App, edit scroll: Scroll) {
   current = state.chase()
   if current.revealed_route() is some(route) {
     scrolling_panel(
       "route",
       "Loki's route",
-      edit position,
+      edit scroll,
       width => wrapped(route_runs(route), width),
     )
   } else if state.shows_hiding_places {
@@ -37,7 +34,7 @@ pub fn show(state: App, edit position: Scroll) {
     scrolling_panel(
       "places {current.clues.size}",
       title,
-      edit position,
+      edit scroll,
       width => hiding_place_rows(current, width),
     )
   } else {
@@ -45,7 +42,7 @@ pub fn show(state: App, edit position: Scroll) {
     scrolling_panel(
       "rules",
       "How to play",
-      edit position,
+      edit scroll,
       width => wrapped([run(how_to_play(current.rules) + stock)], width),
     )
   }
@@ -74,29 +71,16 @@ fn how_to_play(rules: Rules) -> Text {
 fn scrolling_panel(
   content_name: Str,
   title: Str,
-  edit position: Scroll,
+  edit scroll: Scroll,
   rows_for: fn(Int) -> List<Row>,
 ) {
-  if ui.has_changed("side panel", content_name) { position = Scroll.at_top() }
-  ui.intercept_keys(event => turn_page(edit position, event))
-  ui.panel(title, width: :fill, height: :fill, () => {
-    ui.on_event(event => position.turn_wheel(event))
+  if ui.has_changed("side panel", content_name) { scroll = Scroll.at_top() }
+  ui.panel(title, height: :fill, () => {
     ui.with_size((columns, _) => {
-      rows = rows_for(columns - scroll.bar_width - 2 * margin.size)
-      position.show(rows.size, at => [run(margin)] + rows[at])
+      rows = rows_for(columns - bar_width - 2 * margin.size)
+      scroll.show(rows.size, at => [run(margin)] + rows[at])
     })
   })
-}
-
-// Returns whether the event was Page Up or Page Down.
-fn turn_page(edit position: Scroll, event: Event) -> Bool {
-  match event {
-    :key(:page_up, :plain) => position.move(-page_rows)
-    :key(:page_down, :plain) => position.move(page_rows)
-    else => return false
-  }
-
-  true
 }
 
 fn wrapped(runs: [Run], width: Int) -> List<Row> {

@@ -1,17 +1,18 @@
-// How the screen is laid out, and what each key does.
+// How the screen is laid out.
 import extra/term_ui as ui
-import extra/tui { Event, Key, Run }
-import ./app { App, Menu }
+import extra/tui { Run }
+import ./app { App }
 import ./cast_log
 import ./chase { Chase, Clue }
 import ./hunt_text
+import ./input
 import ./look { capitals, casts, run }
 import ./rules { Rules }
 import ./scene
-import ./scroll { Scroll, Scrolls }
+import ./scroll { Scrolls }
 import ./side_panel
 import ./window
-import ./word { Word }
+import ./word
 
 const log_width = 31
 const menu_width = 38
@@ -24,7 +25,7 @@ const min_panel_rows = 12
 
 pub fn show(edit state: App, edit scrolls: Scrolls) {
   // Drawing changes nothing, and no key undoes a chase that's under way.
-  claim if handle never called { identical(state, old state) }
+  claim if input.handle never called { identical(state, old state) }
   claim if (old state).chase().outcome is :under_way {
     state.chase().continues((old state).chase())
   }
@@ -34,28 +35,19 @@ pub fn show(edit state: App, edit scrolls: Scrolls) {
 
 // The menu isn't a `ui.dialog`, since that would hide from us the clicks outside it.
 fn show_game(edit state: App, edit scrolls: Scrolls) {
-  ui.intercept_keys(event => handle(edit state, edit scrolls.log, event))
-  listen_to_mouse(edit state, edit scrolls.log)
+  input.listen_to_keys(edit state, edit scrolls)
+  input.listen_to_mouse(edit state)
 
   is_in_menu = state.menu is not :closed
-  ui.column(height: :fill, style: if is_in_menu { look.faint } else { look.plain }, () => {
-    // Behind the menu, the wheel only scrolls a copy.
-    var spare = copy scrolls
-    if is_in_menu { draw(state, edit spare) } else { draw(state, edit scrolls) }
-  })
+  style = if is_in_menu { look.faint } else { look.plain }
+  ui.column(height: :fill, style: style, () => draw(state, edit scrolls))
 
   if is_in_menu {
     ui.overlay(:center, width: :fixed(menu_width), () => {
-      listen_to_mouse(edit state, edit scrolls.log)
+      input.listen_to_mouse(edit state)
       draw_menu(state)
     })
   }
-}
-
-// Handles the mouse over the element that encloses this call, and any key that the library doesn't
-// know. `intercept_keys` gets neither.
-fn listen_to_mouse(edit state: App, edit log: Scroll) {
-  ui.on_event(event => event is :mouse(_) | :unknown(_) and handle(edit state, edit log, event))
 }
 
 fn draw(state: App, edit scrolls: Scrolls) {
@@ -88,114 +80,6 @@ fn draw(state: App, edit scrolls: Scrolls) {
     if state.mode is :hunt(hunt) and hunt.is_over() { ui.styled_text(hunt_text.tally(hunt)) }
     ui.styled_text(key_help(state, columns), wraps: false)
   }))
-}
-
-// Returns whether it took the event.
-fn handle(edit state: App, edit log: Scroll, event: Event) -> Bool {
-  spec was = old state
-  spec was_under_way = was.chase().outcome is :under_way
-  spec is_g = event is :key(:char('g' | 'G'), :plain)
-  spec is_q = event is :key(:char('q' | 'Q'), :plain)
-
-  claim if press never called { state.has_same_game(was) }
-  claim if was_under_way { state.chase().continues(was.chase()) }
-
-  // A chase that's under way is given up, or quit, only by the answer to that question.
-  claim if was_under_way {
-    (state.chase().outcome is :given_up)
-      == (was.menu is :asking_to_give_up and is_g and state.refusal is not some(:not_saved(_)))
-  }
-
-  claim (ui.quit called)
-    == (is_q and (was.menu is :asking_to_quit or (was.menu is :open and not was_under_way)))
-
-  // Only G or Q in the menu asks. Any other key, known or not, closes the menu or the question, as
-  // does a paste or the press of a button. Nothing else does.
-  spec is_press = event is :mouse(mouse) and mouse.act is :press(_)
-  claim if was.menu is not :closed and (is_press or event is :paste(_) | :unknown(_)) {
-    result and state.menu is :closed
-  } else if event is not :key(_, _) or event is :key(:char('c'), :ctrl) {
-    not result and identical(state, was)
-  } else if was.menu is :closed {
-    state.menu == if event is :key(:escape, :plain) { Menu.open } else { Menu.closed }
-  } else if was.menu is :open and was_under_way and (is_g or is_q) {
-    state.menu == if is_g { Menu.asking_to_give_up } else { Menu.asking_to_quit }
-  } else {
-    state.menu is :closed
-  }
-
-  // Unless it gives up, a key in the menu leaves the game and the prompt alone, and isn't passed
-  // on.
-  claim if was.menu is not :closed and not (was.menu is :asking_to_give_up and is_g) {
-    state.has_same_game(was) and state.typed == was.typed and (result or state.menu == was.menu)
-  }
-
-  match event {
-    :key(key, :plain) => press(edit state, edit log, key)
-    // Some terminals send Backspace as Ctrl-H.
-    :key(:char('h'), :ctrl) => press(edit state, edit log, :backspace)
-    :key(:char('c'), :ctrl) => false  // It's left to interrupt the program.
-    :key(_, _) | :unknown(_) | :paste(_) => close_menu(edit state)
-    :mouse(click) if click.act is :press(_) => close_menu(edit state)
-    else => false
-  }
-}
-
-// Returns whether the menu or a question was open.
-fn close_menu(edit state: App) -> Bool { replace(edit state.menu, :closed) is not :closed }
-
-// Returns whether it took the key. Page Up and Page Down are left for the side panel.
-fn press(edit state: App, edit log: Scroll, key: Key) -> Bool {
-  spec was = old state
-  spec was_under_way = was.chase().outcome is :under_way
-
-  // Only three keys touch the game: Enter, G when asked, and Space once the chase is over.
-  claim if key is :enter and was_under_way and was.menu is :closed {
-    state.has_entered_word(was)
-  } else if key is :char('g' | 'G') and was_under_way and was.menu is :asking_to_give_up {
-    state.has_played(was, :give_up)
-  } else if key is :char(' ') and not was_under_way and was.menu is :closed {
-    state.has_played(was, :go_on)
-  } else {
-    state.has_same_game(was)
-  }
-
-  if state.menu is not :closed {
-    press_in_menu(edit state, key)
-    return true
-  }
-
-  is_under_way = state.chase().outcome is :under_way
-  match key {
-    :char(letter) if is_under_way => state.type_letter(letter)
-    :tab if is_under_way => state.shows_hiding_places = not state.shows_hiding_places
-    :backspace if is_under_way => state.erase_letter()
-    :enter if is_under_way => {
-      state.cast_typed_word()
-      log = Scroll.at_end()
-    }
-
-    // This isn't Enter or a letter, so that someone who types ahead doesn't miss the route.
-    :char(' ') if not is_under_way => state.go_on()
-    :up => log.move(-1)
-    :down => log.move(1)
-    :escape => state.menu = :open
-    else => return false
-  }
-
-  true
-}
-
-// Any key that has no job here closes the menu.
-fn press_in_menu(edit state: App, key: Key) {
-  is_under_way = state.chase().outcome is :under_way
-  match (replace(edit state.menu, :closed), key) {
-    (:open, :char('g' | 'G')) if is_under_way => state.menu = :asking_to_give_up
-    (:open, :char('q' | 'Q')) if is_under_way => state.menu = :asking_to_quit
-    (:asking_to_give_up, :char('g' | 'G')) if is_under_way => state.give_up()
-    (:open | :asking_to_quit, :char('q' | 'Q')) => ui.quit()
-    else => {}
-  }
 }
 
 fn draw_menu(state: App) {
@@ -241,8 +125,15 @@ fn title_line(best: Size?) {
 }
 
 fn panels(state: App, edit scrolls: Scrolls, width_of_log: ui.Length) {
-  cast_log.show(state.chase(), edit scrolls.log, width_of_log)
-  side_panel.show(state, edit scrolls.side)
+  ui.column(width: width_of_log, height: :fill, () => {
+    input.listen_to_wheel(state, edit scrolls.log)
+    cast_log.show(state.chase(), edit scrolls.log)
+  })
+
+  ui.column(width: :fill, height: :fill, () => {
+    input.listen_to_wheel(state, edit scrolls.side)
+    side_panel.show(state, edit scrolls.side)
+  })
 }
 
 // Says what has just happened.
@@ -354,46 +245,4 @@ fn key_list(keys: [(Str, Str)]) -> List<Run> {
     keys.flat_map(((key, action)) => [run(key, look.strong), run(" {action}   ", look.faint)])
   tui.trim_row_end(edit runs)
   runs
-}
-
-// Nothing calls this. It's here to prove that typing any word in the list, and then Enter, casts
-// it, unless a hunt can't be saved.
-pub fn casts_what_is_typed(edit state: App, edit log: Scroll, net: Word) -> ProofOnly<Bool> {
-  require state.chase().outcome is :under_way and state.menu is :closed and state.typed.is_empty()
-  require state.chase().words.has(net)
-
-  claim result
-
-  spec before = state
-  _ = press(edit state, edit log, :char(Char(net.letters[0])))
-  _ = press(edit state, edit log, :char(Char(net.letters[1])))
-  _ = press(edit state, edit log, :char(Char(net.letters[2])))
-  _ = press(edit state, edit log, :char(Char(net.letters[3])))
-  _ = press(edit state, edit log, :enter)
-  proof_only(state.has_played(before, :cast(net)))
-}
-
-// Nothing calls this either. It proves that typing any other letters, however few or many, and then
-// Enter, costs nothing.
-pub fn refuses_what_is_mistyped(edit state: App, edit log: Scroll, letters: [u8]) {
-  require state.chase().outcome is :under_way and state.menu is :closed and state.typed.is_empty()
-  require every letter in letters { letter is 'a'..='z' | 'A'..='Z' }
-  proved require every net in state.chase().words {
-    not net.is_spelled(letters.map(letter => letter.lower_ascii()))
-  }
-
-  claim state.has_same_game(old state) and state.refusal is not none
-
-  for at, letter in letters {
-    invariant state.has_same_game(old state) and state.menu is :closed
-    invariant if at <= 4 {
-      state.typed.bytes == letters[..at].map(letter => letter.lower_ascii())
-    } else {
-      state.typed.size > 4
-    }
-
-    _ = press(edit state, edit log, :char(Char(letter)))
-  }
-
-  _ = press(edit state, edit log, :enter)
 }
