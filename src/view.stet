@@ -6,7 +6,9 @@ import ./cast_log
 import ./chase { Chase, Clue }
 import ./hunt_text
 import ./input
+import ./key_help
 import ./look { capitals, casts, run }
+import ./menu
 import ./rules { Rules }
 import ./scene
 import ./scroll { Scrolls }
@@ -15,7 +17,6 @@ import ./window
 import ./word
 
 const log_width = 31
-const menu_width = 38
 
 // The news has at least this many rows, so that the panels seldom change their height.
 const min_news_rows = 2
@@ -43,9 +44,9 @@ fn show_game(edit state: App, edit scrolls: Scrolls) {
   ui.column(height: :fill, style: style, () => draw(state, edit scrolls))
 
   if is_in_menu {
-    ui.overlay(:center, width: :fixed(menu_width), () => {
+    ui.overlay(:center, width: :fixed(menu.width), () => {
       input.listen_to_mouse(edit state)
-      draw_menu(state)
+      menu.show(state)
     })
   }
 }
@@ -78,42 +79,8 @@ fn draw(state: App, edit scrolls: Scrolls) {
     ui.column(height: :fixed(rows), () => ui.styled_text(sentence))
     if state.chase().outcome is :under_way { prompt(state.typed) }
     if state.mode is :hunt(hunt) and hunt.is_over() { ui.styled_text(hunt_text.tally(hunt)) }
-    ui.styled_text(key_help(state, columns), wraps: false)
+    key_help.show(state, columns)
   }))
-}
-
-fn draw_menu(state: App) {
-  claim Chase.give_up never called and Chase.let_escape never called and Chase.cast never called
-  claim ui.quit never called
-
-  match state.menu {
-    :closed => {}
-    :open => box("On the bank", () => {
-      if state.chase().outcome is :under_way { menu_item("G", "give up, and see his route") }
-      menu_item("Q", "quit")
-      menu_item("Esc", "back to the river")
-    })
-    :asking_to_give_up =>
-      question("Give up?", "G", "give up", state, in_a_hunt: "You'll lose the whole hunt.")
-    :asking_to_quit =>
-      question("Quit?", "Q", "quit", state, in_a_hunt: "The hunt is kept for next time.")
-  }
-}
-
-fn question(title: Str, key: Str, action: Str, state: App, in_a_hunt: Str) {
-  box(title, () => {
-    ui.styled_text([run("Press "), run(key, look.strong), run(" again to {action}.")])
-    if state.mode is :hunt(_) { ui.text(in_a_hunt) }
-    ui.text("Any other key goes back.", style: look.faint)
-  })
-}
-
-fn box(title: Str, children: fn()) {
-  ui.panel(title, padding: (1, 0), border_style: ui.theme().focus, children)
-}
-
-fn menu_item(key: Str, action: Str) {
-  ui.styled_text([run(key.pad_end(5), look.strong), run(action)], wraps: false)
 }
 
 fn title_line(best: Size?) {
@@ -211,38 +178,4 @@ fn prompt(typed: Str) {
 
     frame.cursor = (label.size + 2 * typed.size, 0)
   })
-}
-
-// Returns the longest form of the help that fits. Each says what Esc does.
-fn key_help(state: App, width: Size) -> List<Run> {
-  scrolling = [("↑↓ PgUp PgDn", "scroll")]
-  short = main_keys(state, "places")
-  for keys in [main_keys(state, "hiding places") + scrolling, short + scrolling] {
-    if tui.row_width(key_list(keys)) <= width { return key_list(keys) }
-  }
-
-  key_list(short)
-}
-
-// `places` is what to call the hiding places.
-fn main_keys(state: App, places: Str) -> List<(Str, Str)> {
-  var keys = List<(Str, Str)>()
-  if state.chase().outcome is :under_way {
-    keys.push(("Enter", "cast"))
-    keys.push(("Tab", if state.shows_hiding_places { "rules" } else { places }))
-  } else if state.mode is :hunt(hunt) {
-    keys.push(("Space", if hunt.is_over() { "new hunt" } else { "next reach" }))
-  } else {
-    keys.push(("Space", "new chase"))
-  }
-
-  keys.push(("Esc", "menu"))
-  keys
-}
-
-fn key_list(keys: [(Str, Str)]) -> List<Run> {
-  var runs =
-    keys.flat_map(((key, action)) => [run(key, look.strong), run(" {action}   ", look.faint)])
-  tui.trim_row_end(edit runs)
-  runs
 }
