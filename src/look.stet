@@ -1,5 +1,7 @@
-// The styles and the ways of writing a word that the parts of the screen share.
+// The styles, and the ways of writing a word, a count or a name, that the parts of the screen
+// share.
 import extra/tui { Run, Style }
+import ./hunt { Reach }
 import ./word { Position, Word }
 
 pub const plain = Style {}
@@ -28,4 +30,11 @@ pub table ordinal(position: Position) -> Str {
   1 => "2nd"
   2 => "3rd"
   3 => "4th"
+}
+
+pub table reach_name(reach: Reach) -> Str {
+  1 => "Pool"
+  2 => "Reeds"
+  3 => "Rapids"
+  4 => "Falls"
 }

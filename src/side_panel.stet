@@ -4,9 +4,8 @@ import extra/term_ui as ui
 import extra/tui { Run }
 import ./app { App }
 import ./chase { Chase }
-import ./hunt
 import ./look { capitals, run }
-import ./rules { Rules }
+import ./rule_text { about_the_stock, how_to_play }
 import ./scroll { Scroll, bar_width }
 import ./word { Word }
 
@@ -17,8 +16,6 @@ const margin = " "
 
 // With more hiding places than this, they're packed into rows without their ways out.
 const max_detailed_places = 30
-
-const about_the_stock = "A hunt is four chases on one stock of casts. Each catch but the last adds {hunt.reward}. Run out, and the hunt is lost."
 
 pub fn show(state: App, edit scroll: Scroll) {
   current = state.chase()
@@ -46,24 +43,6 @@ pub fn show(state: App, edit scroll: Scroll) {
       width => wrapped([run(how_to_play(current.rules) + stock)], width),
     )
   }
-}
-
-fn how_to_play(rules: Rules) -> Text {
-  scare = match rules {
-    :falls => "Only a net right on him"
-    :usual | :reeds | :rapids => "A net within one letter"
-    :pool => "A net within two letters"
-  }
-
-  otherwise = if rules.avoids_nets { " Otherwise he gets as far from it as he can." } else { "" }
-
-  """
-    Loki is a salmon, hiding at a four-letter word. Type a word to cast a net there. You hear how many letters away he is. Then he must change one letter, and you see which.
-
-    Your last {rules.net_count} nets stay in the water and block him. He leaps clear of one that lands on him, so only a dead end will hold him.
-
-    {scare} scares him into the word with the fewest ways out.{otherwise} Drive him!
-    """
 }
 
 // `rows_for` is given the width that there's room for. The panel goes back to its top whenever
