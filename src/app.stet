@@ -139,7 +139,7 @@ fn App.play(edit self, move: Move) {
   claim @has_played(old self, move)
   claim (@refusal is some(:not_saved(_)))
     == (Saves.save called and not (Saves.save returned :saved))
-  claim (@refusal == :not_saved(:file_changed)) == (Saves.save returned :changed)
+  claim (@refusal == :not_saved(:file_changed)) == (Saves.save returned :not_saved(:file_changed))
 
   @refusal = none
   @mode.play(move) catch why { @refusal = :not_saved(why) }

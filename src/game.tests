@@ -33,8 +33,8 @@ pub data FakeSaves { contents: List<u8> = [], is_broken: Bool = false, has_chang
 
 FakeSaves is Saves {
   fn save(edit self, history: History) -> Saves.save {
-    if @is_broken { return :failed }
-    if @has_changed { return :changed }
+    if @is_broken { return :not_saved(:save_failed) }
+    if @has_changed { return :not_saved(:file_changed) }
     @contents = saved_hunt.encode(history)
     :saved
   }

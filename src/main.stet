@@ -8,8 +8,8 @@ import settings
 import terminal
 import extra/term_ui as ui
 import ./app { App }
-import ./mode { Saves }
-import ./save_file { Own, OwnContents, Problem }
+import ./mode { NotSaved, Saves }
+import ./save_file { Problem }
 import ./scroll { Scrolls }
 import ./view
 
@@ -56,18 +56,16 @@ fn play(take app: App) -> u8 {
 }
 
 fn play_hunt(path: Path, seed: Int) -> u8 {
-  with Own = OwnContents.new() {
-    (file, hunt) = save_file.open(path, seed) catch e {
-      return match e {
-        Problem(:not_a_hunt) => io.report(1, "salmon: {path} isn't a sound saved hunt")
-        Problem(:in_use) => io.report(1, "salmon: {path} is in use by another hunt")
-        Problem(:changed) => io.report(1, "salmon: {path} changed while the hunt was starting")
-        io.Error(cause) => io.report(1, "salmon: can't keep the hunt in {path}: {cause}")
-      }
+  (file, hunt) = save_file.open(path, seed) catch e {
+    return match e {
+      Problem(:not_a_hunt) => io.report(1, "salmon: {path} isn't a sound saved hunt")
+      Problem(:in_use) => io.report(1, "salmon: {path} is in use by another hunt")
+      NotSaved(_) => io.report(1, "salmon: {path} changed while the hunt was starting")
+      io.Error(cause) => io.report(1, "salmon: can't keep the hunt in {path}: {cause}")
     }
-
-    with Saves = file { play(App.hunting(hunt)) }
   }
+
+  with Saves = file { play(App.hunting(hunt)) }
 }
 
 fn read_options() -> Options { cli.read<Options>("salmon") }

@@ -4,22 +4,22 @@ import ./hunt { History, Hunt, is_no_worse, stays_resumable }
 import ./move { Move }
 import ./single { Single }
 
-// Where a hunt is kept. `changed` means that something else has been put there, which is left
-// alone.
+// `file_changed` means that something else has been put in the hunt's file, which is left alone.
+pub type NotSaved = file_changed | save_failed
+
+// Where a hunt is kept.
 pub port Saves {
-  save(history: History) keeps within forever -> saved | changed | failed
+  save(history: History) keeps within forever -> saved | not_saved(NotSaved)
 }
 
 // A single chase has no file.
 pub type Nowhere {}
 
 pub Nowhere is Saves {
-  fn save(self, _history: History) -> Saves.save { :failed }
+  fn save(self, _history: History) -> Saves.save { :not_saved(:save_failed) }
 }
 
 default Saves = Nowhere {}
-
-pub type NotSaved = file_changed | save_failed
 
 pub type Mode = single(Single) | hunt(Hunt)
 
@@ -60,7 +60,7 @@ pub fn Mode.play(edit self, move: Move) {
       }
   }
 
-  claim (fails NotSaved.file_changed) == (Saves.save returned :changed)
+  claim (fails NotSaved.file_changed) == (Saves.save returned :not_saved(:file_changed))
 
   match edit self {
     :single(single) => single.play(move)
@@ -69,7 +69,7 @@ pub fn Mode.play(edit self, move: Move) {
       proof if hunt.is_resumable() { stays_resumable(hunt, move) }
       match Saves.save(next.history) {
         :saved => hunt = next
-        :changed => fail NotSaved.file_changed
+        :not_saved(why) => fail why
         else => fail NotSaved.save_failed
       }
     }

@@ -2,7 +2,7 @@ import system { FakeDisk }
 import ./helpers { spell }
 import ./move { Move }
 
-with Fs, Disk, FileInfo, FileControl = FakeDisk.new(), Own = OwnContents.new()
+with Fs, Disk, FileInfo, FileControl = FakeDisk.new()
 
 fn after_cast(history: History, net: Str) -> History {
   History { ..history, moves: history.moves + [Move.cast(spell(net))] }
@@ -13,13 +13,13 @@ test "a file that can't be read is a failed save, and is left alone" {
   before = io.read("hunt")
   with Saves = file {
     Fs.denied = ["hunt"]
-    expect Saves.save(after_cast(hunt.history, "fish")) is :failed
+    expect Saves.save(after_cast(hunt.history, "fish")) is :not_saved(:save_failed)
     Fs.denied = []
     expect io.read("hunt") == before
 
     io.remove("hunt")
     io.make_folders("hunt")
-    expect Saves.save(after_cast(hunt.history, "fish")) is :failed
+    expect Saves.save(after_cast(hunt.history, "fish")) is :not_saved(:save_failed)
   }
 }
 
@@ -29,7 +29,7 @@ test "wherever a save fails, the hunt doesn't take what it left for someone else
   (file, hunt) = open("hunt", 0)
   with Saves = file {
     Fs.failing_calls = [each(0..60), each(0..3)]
-    expect Saves.save(after_cast(hunt.history, "fish")) is :saved | :failed
+    expect Saves.save(after_cast(hunt.history, "fish")) is :saved | :not_saved(:save_failed)
 
     Fs.failing_calls = []
     expect Saves.save(after_cast(hunt.history, "pike")) is :saved
@@ -42,12 +42,20 @@ test "a save that failed before it compared the file doesn't make the same bytes
   after_fish = after_cast(hunt.history, "fish")
   with Saves = file {
     Fs.denied = ["hunt"]
-    expect Saves.save(after_fish) is :failed
+    expect Saves.save(after_fish) is :not_saved(:save_failed)
     Fs.denied = []
 
     // Another hunt makes the move that this one couldn't.
     io.save("hunt", saved_hunt.encode(after_fish))
-    expect Saves.save(after_cast(hunt.history, "pike")) is :changed
+    expect Saves.save(after_cast(hunt.history, "pike")) is :not_saved(:file_changed)
     expect io.read("hunt") == saved_hunt.encode(after_fish)
   }
+}
+
+test "looking in a file doesn't let a save replace it" {
+  other = Hunt.begin(0, none, river.latest).history
+  io.save("hunt", saved_hunt.encode(other))
+  _ = read_hunt("hunt")
+  expect write("hunt", after_cast(other, "fish")) fails NotSaved.file_changed
+  expect io.read("hunt") == saved_hunt.encode(other)
 }
