@@ -1,5 +1,6 @@
-import ./helpers { plain_text, played }
 import ./rules { Rules }
+import ./testing/chases { played }
+import ./testing/screens { plain_text }
 
 fn rows(current: Chase) -> List<Text> {
   List.filled_by(current.clues.size, turn => plain_text(row(current, turn)))

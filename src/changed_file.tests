@@ -1,11 +1,12 @@
 // A running hunt leaves its file alone once something else has changed it.
 import tasks
 import server/scenarios { becomes_true, read_file, read_file_bytes, remove_file, write_file }
-import ./game { Game, escape }
-import ./hunting { winning_casts }
 import ./old_saves { cleared_file }
-import ./resuming { kill, on_a_machine, press, quit, screen, start }
 import ./saved_hunt
+import ./testing/game { Game }
+import ./testing/hunts { winning_casts }
+import ./testing/keys { escape }
+import ./testing/machine { kill, on_a_machine, press, quit, screen, start }
 
 const has_changed = "The save file has changed. Quit, and start again."
 const seed_zero = "--hunt --seed 0 --save hunt"

@@ -1,4 +1,4 @@
-import ./helpers { played, sensible_net, spell, spell_all }
+import ./testing/chases { played, sensible_net, spell, spell_all }
 
 test "the distance is measured before Loki moves" {
   chase = played("cold cord word", "word")

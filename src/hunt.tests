@@ -1,15 +1,6 @@
-import ./helpers { from_maps, sensible_net, spell, spell_all }
 import ./single { Single }
-
-// If he starts at MAPS, these catch him in the Pool.
-pub const five_casts = "zaps amps gala bell gels"
-
-pub fn after_casts(take hunt: Hunt, nets: Str) -> Hunt {
-  for net in spell_all(nets) { hunt.play(:cast(net)) }
-  hunt
-}
-
-pub fn seeded(seed: Int, record: Score? = none) -> Hunt { Hunt.begin(seed, record, river.latest) }
+import ./testing/chases { from_maps, spell, spell_all }
+import ./testing/hunts { after_casts, five_casts, seeded, sensible_moves }
 
 // This includes Loki's route and his luck, so such hunts go on alike.
 pub fn is_same(a: Hunt, b: Hunt) -> Bool {
@@ -19,23 +10,6 @@ pub fn is_same(a: Hunt, b: Hunt) -> Bool {
     and a.record == b.record
     and a.history == b.history
     and a.rng.stand_in() == b.rng.stand_in()
-}
-
-// Returns the moves with which a sensible player takes the seed's hunt to its end.
-pub fn sensible_moves(seed: Int) -> List<Move> {
-  var hunt = seeded(seed), rng = random.new(1), moves = List<Move>()
-  while not hunt.is_over() {
-    move: Move = if hunt.stage() is :chasing {
-      :cast(sensible_net(hunt.chase, edit rng))
-    } else {
-      :go_on
-    }
-
-    hunt.play(move)
-    moves.push(move)
-  }
-
-  moves
 }
 
 test "he starts the Pool where he starts the seed's single chase" (seed: Int) {

@@ -1,21 +1,14 @@
 // A hunt, played by its keys.
 import extra/tui { Frame }
-import ./game { Game, escape, keys_for, page_down }
-import ./hunt { sensible_moves }
 import ./look
-
-pub const first_catch = "ZAPS\rAMPS\rGALA\rBELL\rGELS\r"
-pub const last_cast_catch = "AMPS\rZIPS\rGALA\rAILS\r" + "BELL\r".repeat(25) + "GELS\r"
-
-// With seed 0, these catch him in the Pool.
-pub const winning_casts = "ARMS\rEONS\rPREY\rHASP\rJAPE\rJADE\rDOZE\rOOZY\r"
+import ./testing/game { Game }
+import ./testing/hunts { first_catch, last_cast_catch, sensible_moves, winning_casts }
+import ./testing/keys { escape, keys_for, page_down }
+import ./testing/screens { unwrapped }
 
 const thirty_misses = "ZAPS\rAMPS\rGALA\r" + "BELL\r".repeat(27)
 
 fn title(screen: Str) -> Text { screen.lines()[0].words().list().join(" ") }
-
-// Returns the screen's words with single spaces, so that it doesn't matter where a line wraps.
-pub fn unwrapped(screen: Str) -> Text { screen.words().list().join(" ") }
 
 test "the Pool is cleared in five casts, and Space starts the Reeds" {
   var game = Game.hunting()

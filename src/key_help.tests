@@ -1,4 +1,4 @@
-import ./game { Game }
+import ./testing/game { Game }
 
 test "the key help is shortened only as far as it has to be" {
   (columns, help) = each(

@@ -1,4 +1,4 @@
-import ./helpers { spell, spell_all }
+import ./testing/chases { spell, spell_all }
 
 // From cold, he can go to bold, which has three ways out, to cord, which has two, or to colt, which
 // has one.

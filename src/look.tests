@@ -1,4 +1,4 @@
-import ./helpers { spell }
+import ./testing/chases { spell }
 
 test ordinal {
   0 => "1st"

@@ -1,6 +1,7 @@
 // A chase isn't given up or quit by a slip of the fingers.
-import ./game { Game, down, escape, mouse, page_down, page_up, paste, up, wheel_down, wheel_up }
-import ./helpers { from_maps }
+import ./testing/chases { from_maps }
+import ./testing/game { Game }
+import ./testing/keys { down, escape, mouse, page_down, page_up, paste, up, wheel_down, wheel_up }
 
 // A terminal sends Alt with a key as Esc and then that key.
 const alt_backspace = "\x1b\x7f"

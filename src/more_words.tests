@@ -1,10 +1,11 @@
 // The forty words of the second edition are words like any other.
 import ./app { resumed }
 import ./chase { Chase }
-import ./game { Game, escape }
-import ./helpers { spell }
 import ./river
 import ./rules { Rules }
+import ./testing/chases { spell }
+import ./testing/game { Game }
+import ./testing/keys { escape }
 
 const forty_words = """
   ACED ALGA ANKH ANTI BIOS BLAH CARB CHAI CHIA COED DANG DIBS DOCS DOJO EAVE EXES FAVE FEDS GIBE

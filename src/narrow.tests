@@ -1,8 +1,9 @@
 // A narrow window doesn't cut off what the player is told.
-import ./game { Game, keys_for, up }
-import ./hunt { sensible_moves }
-import ./hunting { unwrapped }
-import ./situations { Situation }
+import ./testing/game { Game }
+import ./testing/hunts { sensible_moves }
+import ./testing/keys { keys_for, up }
+import ./testing/screens { unwrapped }
+import ./testing/situations { Situation }
 
 test "the sentence about a net right on him is whole at 40 by 12, and the help has Esc" {
   var game = Game.new((40, 12), seed: 0)

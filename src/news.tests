@@ -1,4 +1,5 @@
-import ./helpers { plain_text, spell }
+import ./testing/chases { spell }
+import ./testing/screens { plain_text }
 
 test "the sentence about a cast is right for every distance and position" {
   (distance, landing) = each(

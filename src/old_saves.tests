@@ -1,9 +1,10 @@
 // Hunts that were saved when the river had 2,102 words. The files, and what follows from them, were
 // recorded from that version.
 import codec
-import ./helpers { spell_all }
-import ./hunt { Hunt, Score, after_casts }
+import ./hunt { Hunt, Score }
 import ./saved_hunt
+import ./testing/chases { spell_all }
+import ./testing/hunts { after_casts }
 
 fn from_hex(text: Str) -> List<u8> { codec.from_hex(text) else panic("that isn't hex") }
 

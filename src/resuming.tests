@@ -1,53 +1,12 @@
 // These run the real main on a simulated machine, where it can be killed and its disk can fail.
-import extra/tui
 import server/scenarios {
-  HostProcess, becomes_true, main_host, read_file_bytes, run_command, set_disk_fault, start_command,
-  write_file,
+  becomes_true, main_host, read_file_bytes, run_command, set_disk_fault, start_command, write_file,
 }
-import ./game { Game }
-import ./helpers { from_maps }
-import ./hunting { first_catch, last_cast_catch }
-import ./main
 import ./old_saves { cleared_file, lost_file }
-
-pub fn on_a_machine(scene: fn()) {
-  scenarios.run(
-    main.main,
-    autostart: false,
-    settings: ["HOME=/here/home"],
-    files: [("home/.profile", "".bytes)],
-    scene,
-  )
-}
-
-pub fn screen(app: HostProcess) -> Text {
-  var pane = tui.Pane.new(80, 24, 0)
-  _ = pane.push(app.terminal_output().bytes)
-  pane.frame(0).text()
-}
-
-// Types the keys, and returns the screen once it shows the text.
-pub fn press(app: HostProcess, keys: Str, expected: Str) -> Text {
-  app.type_text(keys)
-  expect becomes_true(5s, () => screen(app).contains(expected))
-  screen(app)
-}
-
-pub fn start(arguments: Str = "--hunt --seed {from_maps} --save hunt") -> HostProcess {
-  app = start_command(arguments, has_terminal: true)
-  _ = press(app, "", "Esc menu")
-  app
-}
-
-pub fn quit(app: HostProcess) {
-  app.type_text("\x1bqq")
-  expect app.wait_for_exit(5s) == 0
-}
-
-pub fn kill(app: HostProcess) {
-  app.signal(:kill)
-  _ = app.wait_for_exit(5s)
-}
+import ./testing/chases { from_maps }
+import ./testing/game { Game }
+import ./testing/hunts { first_catch, last_cast_catch }
+import ./testing/machine { kill, on_a_machine, press, quit, screen, start }
 
 // Leaves out the picture, since its water moves.
 fn without_water(screen: Str) -> List<Text> {

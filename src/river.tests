@@ -1,5 +1,5 @@
 import crc
-import ./helpers { spell, spell_all }
+import ./testing/chases { spell, spell_all }
 
 test "each edition is in order, and has no word twice" {
   words = built_in(each(Edition.all)).words

@@ -1,6 +1,6 @@
 import system { FakeDisk }
-import ./helpers { spell }
 import ./move { Move }
+import ./testing/chases { spell }
 
 with Fs, Disk, FileInfo, FileControl = FakeDisk.new()
 

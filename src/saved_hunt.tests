@@ -1,7 +1,8 @@
 import codec
-import ./helpers { from_maps, spell, spell_all }
-import ./hunt { Score, after_casts, five_casts, is_same, seeded, sensible_moves }
+import ./hunt { Score, is_same }
 import ./move { Move }
+import ./testing/chases { from_maps, spell, spell_all }
+import ./testing/hunts { after_casts, five_casts, seeded, sensible_moves }
 
 test "after each move of a whole hunt and into the next, its bytes give the same hunt" {
   set_time_limit(120s)

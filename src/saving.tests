@@ -1,8 +1,9 @@
 // Each move of a hunt is saved before it's shown, or else it isn't made.
-import ./game { Game, escape }
 import ./hunt { is_same }
-import ./hunting { first_catch }
 import ./saved_hunt
+import ./testing/game { Game }
+import ./testing/hunts { first_catch }
+import ./testing/keys { escape }
 
 const not_saved = "The hunt couldn't be saved"
 

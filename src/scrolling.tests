@@ -1,10 +1,12 @@
 // A short window hides nothing: scrolling through a panel shows all that a tall window does.
 import server/scenarios
-import ./game { Game, down, escape, page_down, page_up, up, wheel_down, wheel_up }
-import ./helpers { from_fell }
-import ./hunting { unwrapped, winning_casts }
-import ./resuming { on_a_machine, press, quit, start }
-import ./situations { Situation, windows }
+import ./testing/chases { from_fell }
+import ./testing/game { Game }
+import ./testing/hunts { winning_casts }
+import ./testing/keys { down, escape, page_down, page_up, up, wheel_down, wheel_up }
+import ./testing/machine { on_a_machine, press, quit, start }
+import ./testing/screens { unwrapped }
+import ./testing/situations { Situation, windows }
 
 // The columns and rows of a panel's border.
 data Border { left: Int, top: Int, right: Int, bottom: Int }

@@ -4,10 +4,11 @@ import extra/term_ui as ui
 import extra/tui { Run }
 import ./app { App, resumed }
 import ./chase { Chase, Clue, rerouted }
-import ./game { Game, escape, page_down, up, wheel_down }
-import ./helpers { sensible_net }
 import ./rules { Rules }
 import ./word { Word }
+import ./testing/chases { sensible_net }
+import ./testing/game { Game }
+import ./testing/keys { escape, page_down, up, wheel_down }
 
 // These reach both panels, both refusals, the menu and its questions, and none casts a net.
 const looks_around: List<Text> = [

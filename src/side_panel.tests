@@ -1,4 +1,5 @@
-import ./helpers { plain_text, played }
+import ./testing/chases { played }
+import ./testing/screens { plain_text }
 
 // Returns the lines that list the hiding places, below their heading.
 fn listed(current: Chase) -> List<Text> {

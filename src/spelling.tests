@@ -1,6 +1,6 @@
 // A slip of the fingers at the prompt costs nothing.
-import ./game { Game }
-import ./helpers { from_maps }
+import ./testing/chases { from_maps }
+import ./testing/game { Game }
 
 const empty_prompt = "Cast a net at  _ _ _ _"
 const wrong_length = "A net needs four letters. Loki hasn't moved."

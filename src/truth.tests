@@ -2,9 +2,10 @@
 // revealed at its end, by a model that works on plain text and shares nothing with the game.
 import random
 import extra/tui { Frame }
-import ./game { Game, escape }
-import ./helpers { from_fell, from_maps, plain_text, sensible_net }
 import ./rules { Rules }
+import ./testing/chases { from_fell, from_maps, sensible_net }
+import ./testing/game { Game }
+import ./testing/keys { escape }
 
 const word_file: [u8] = embed "words.txt"
 const more_word_file: [u8] = embed "more_words.txt"
@@ -37,7 +38,7 @@ fn play(seed: Int, rules: Rules) -> Played {
 }
 
 // The seeds and rules of four single chases, and of one in each reach.
-const chases: List<(Int, Rules)> = [
+const samples: List<(Int, Rules)> = [
   (0, :usual),
   (1, :usual),
   (2, :usual),
@@ -140,7 +141,7 @@ fn check_hiding_places(played: Played, casts: Int) -> Bool {
 
 test "every screen of a chase agrees with the route that's revealed" {
   set_time_limit(120s)
-  (seed, rules) = each(chases)
+  (seed, rules) = each(samples)
   played = play(seed, rules)
   var short_lists = 0
   for casts in 0..played.route.size {
@@ -177,7 +178,7 @@ fn allowed_moves(rules: Rules, place: Str, casts: [Text]) -> List<Text> {
 // The model follows every route that the rules and the clues allow.
 test "every screen lists just the words where he could be" {
   set_time_limit(120s)
-  (seed, rules) = each(chases)
+  (seed, rules) = each(samples)
   played = play(seed, rules)
   var possible = Set.of(all_words.filter(start => open_neighbors(start, []).size > 5))
   for turn in 0..played.route.size {

@@ -1,8 +1,9 @@
 import random
-import ./game { Game, down, escape, page_down, page_up, up }
-import ./helpers { from_maps, sensible_net }
 import ./look { capitals }
 import ./rules { Rules }
+import ./testing/chases { from_maps, sensible_net }
+import ./testing/game { Game }
+import ./testing/keys { down, escape, page_down, page_up, up }
 
 fn screen_after(keys: Str) -> Text {
   var game = Game.new()

@@ -1,5 +1,6 @@
-import ./game { Game, down, escape, mouse, page_down, page_up, paste, up, wheel_down, wheel_up }
-import ./hunting { unwrapped }
+import ./testing/game { Game }
+import ./testing/keys { down, escape, mouse, page_down, page_up, paste, up, wheel_down, wheel_up }
+import ./testing/screens { unwrapped }
 
 const too_small = "Too small. I need 40x12 or 64x9."
 

@@ -1,4 +1,4 @@
-import ./helpers { spell }
+import ./testing/chases { spell }
 
 test "only four lower-case letters make a word" {
   expect spell("pike").text() == "pike"

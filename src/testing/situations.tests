@@ -1,8 +1,8 @@
 // Each kind of screen that the game has, and windows to try it in.
-import ./game { Game, escape, keys_for }
-import ./helpers { from_fell }
-import ./hunt { sensible_moves }
-import ./hunting { winning_casts }
+import ./chases { from_fell }
+import ./game { Game }
+import ./hunts { sensible_moves, winning_casts }
+import ./keys { escape, keys_for }
 
 pub type Situation =
   | net_on_him

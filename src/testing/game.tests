@@ -2,32 +2,17 @@
 import random
 import extra/term_ui as ui
 import extra/tui { Frame }
-import ./app { App, resumed }
-import ./chase { Chase }
-import ./helpers { from_maps, sensible_net }
-import ./hunt { History, Hunt, seeded }
-import ./look { capitals }
-import ./mode { Saves }
-import ./move { Move }
-import ./rules { Rules }
-import ./saved_hunt
-import ./scroll { Scrolls }
-import ./view
-
-pub const escape = "\x1b"
-pub const up = "\x1b[A"
-pub const down = "\x1b[B"
-pub const page_up = "\x1b[5~"
-pub const page_down = "\x1b[6~"
-
-pub fn paste(text: Str) -> Text { "\x1b[200~{text}\x1b[201~" }
-
-// A terminal's report of the mouse at this cell. Button 0 is the left one.
-pub fn mouse(button: Int, at: (Int, Int)) -> Text { "\x1b[<{button};{at.0 + 1};{at.1 + 1}M" }
-
-pub fn wheel_up(at: (Int, Int)) -> Text { mouse(64, at) }
-
-pub fn wheel_down(at: (Int, Int)) -> Text { mouse(65, at) }
+import ../app { App, resumed }
+import ../chase { Chase }
+import ../hunt { History, Hunt }
+import ../look { capitals }
+import ../mode { Saves }
+import ../rules { Rules }
+import ../saved_hunt
+import ../scroll { Scrolls }
+import ../view
+import ./chases { from_maps, sensible_net }
+import ./hunts { seeded }
 
 pub data FakeSaves { contents: List<u8> = [], is_broken: Bool = false, has_changed: Bool = false }
 
@@ -94,12 +79,4 @@ pub fn Game.hunt(self) -> Hunt {
 
 pub fn Game.route(self) -> List<Text> {
   (@state.chase().revealed_route() else panic("the chase isn't over")).map(place => capitals(place))
-}
-
-pub fn keys_for(move: Move) -> Text {
-  match move {
-    :cast(net) => "{net.text()}\r"
-    :give_up => "{escape}gg"
-    :go_on => " "
-  }
 }

@@ -1,11 +1,12 @@
+// Words, seeds and chases for tests, and a player who can catch Loki.
 import random { Rng }
-import extra/tui { Run }
-import ./chase { Chase }
-import ./river
-import ./rules { Rules }
-import ./word { Word }
+import ../chase { Chase }
+import ../river
+import ../rules { Rules }
+import ../word { Word }
 
-// These seeds start Loki at MAPS and at FELL, with the luck that earlier tickets' cases need.
+// These seeds start Loki at MAPS and at FELL. They also fix his later choices, so another seed with
+// the same start wouldn't give the routes that the tests expect.
 pub const from_maps = 293_771
 pub const from_fell = 929_041_741
 
@@ -21,8 +22,6 @@ pub fn played(words: Str, nets: Str, rules: Rules = :usual) -> Chase {
   for net in spell_all(nets) { chase.cast(net, edit rng) }
   chase
 }
-
-pub fn plain_text(runs: [Run]) -> Text { runs.map(run => run.text).join("") }
 
 // Plays as a person with the list of hiding places might. It casts at the narrowest place to
 // frighten him, and closes that place's ways out when there are only one or two.
