@@ -1,4 +1,4 @@
-import ./single { in_chase }
+import ./single { single_in_chase }
 
 // A word has about eight neighbors, so a random swimmer goes back about one time in eight.
 test "Loki's wandering is drawn afresh in each turn" {
@@ -23,4 +23,6 @@ test "Loki's wandering is drawn afresh in each turn" {
 }
 
 // Returns an app that's in the middle of this chase.
-pub fn resumed(take chase: Chase, seed: Int) -> App { App { mode: :single(in_chase(chase, seed)) } }
+pub fn app_in_chase(take chase: Chase, seed: Int) -> App {
+  App { mode: :single(single_in_chase(chase, seed)) }
+}

@@ -4,8 +4,8 @@ import server/scenarios { becomes_true, read_file, read_file_bytes, remove_file,
 import ./old_saves { cleared_file }
 import ./saved_hunt
 import ./testing/game { Game }
-import ./testing/hunts { winning_casts }
-import ./testing/keys { escape }
+import ./testing/hunts { eight_cast_catch }
+import ./testing/keys { casting, escape }
 import ./testing/machine { kill, on_a_machine, press, quit, screen, start }
 
 const has_changed = "The save file has changed. Quit, and start again."
@@ -16,7 +16,7 @@ fn contents_of(file: Str) -> List<u8> { read_file_bytes(file) else panic("it was
 test "a backup that's restored during a hunt keeps its record" with scenarios {
   on_a_machine(() => {
     winner = start("--hunt --seed 0 --save backup")
-    _ = press(winner, winning_casts, "Caught in 8 casts!")
+    _ = press(winner, casting(eight_cast_catch), "Caught in 8 casts!")
     quit(winner)
 
     app = start(seed_zero)
@@ -62,7 +62,7 @@ test "a second hunt that got past a deleted lock keeps its record" with scenario
     first = start(seed_zero)
     remove_file("hunt.lock")
     second = start(seed_zero)
-    _ = press(second, winning_casts, "Caught in 8 casts!")
+    _ = press(second, casting(eight_cast_catch), "Caught in 8 casts!")
     quit(second)
     _ = press(first, "FISH\r", has_changed)
     quit(first)

@@ -1,6 +1,6 @@
 import ./single { Single }
 import ./testing/chases { from_maps, spell, spell_all }
-import ./testing/hunts { after_casts, five_casts, seeded, sensible_moves }
+import ./testing/hunts { after_casts, five_cast_catch, last_cast_catch, seeded, sensible_moves }
 
 // This includes Loki's route and his luck, so such hunts go on alike.
 pub fn is_same(a: Hunt, b: Hunt) -> Bool {
@@ -20,7 +20,7 @@ test "he starts the Pool where he starts the seed's single chase" (seed: Int) {
 }
 
 test "a catch adds twenty casts and sets the record, and the next reach starts afresh" {
-  var hunt = after_casts(seeded(from_maps), five_casts)
+  var hunt = after_casts(seeded(from_maps), five_cast_catch)
   expect hunt.chase.revealed_route() == spell_all("maps gaps gals gels eels")
   expect hunt.stage() is :between_reaches and hunt.casts_left == 45
   expect hunt.record == Score { reaches: 1, casts: 5 }
@@ -45,7 +45,7 @@ test "if the last cast misses, he moves as usual and the hunt is lost" {
 }
 
 test "a catch with the last cast counts, and later casts don't count against the record" {
-  var hunt = after_casts(seeded(from_maps), "amps zips gala ails" + " bell".repeat(25) + " gels")
+  var hunt = after_casts(seeded(from_maps), last_cast_catch)
   expect hunt.casts_left == 20 and hunt.record == Score { reaches: 1, casts: 30 }
 
   for move in [Move.go_on, :cast(spell("fish")), :give_up] { hunt.play(move) }
@@ -58,7 +58,8 @@ test "a catch with the last cast counts, and later casts don't count against the
 
 test "the record goes by the most reaches, and then by the fewest casts" {
   (before, after) = each(((1, 6), (1, 5)), ((1, 5), (1, 5)), ((1, 4), (1, 4)), ((2, 50), (2, 50)))
-  hunt = after_casts(seeded(from_maps, Score { reaches: before.0, casts: before.1 }), five_casts)
+  hunt =
+    after_casts(seeded(from_maps, Score { reaches: before.0, casts: before.1 }), five_cast_catch)
   expect hunt.record == Score { reaches: after.0, casts: after.1 }
 }
 

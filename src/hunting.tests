@@ -2,11 +2,11 @@
 import extra/tui { Frame }
 import ./look
 import ./testing/game { Game }
-import ./testing/hunts { first_catch, last_cast_catch, sensible_moves, winning_casts }
-import ./testing/keys { escape, keys_for, page_down }
+import ./testing/hunts {
+  eight_cast_catch, five_cast_catch, last_cast_catch, sensible_moves, thirty_misses,
+}
+import ./testing/keys { casting, escape, keys_for, page_down }
 import ./testing/screens { unwrapped }
-
-const thirty_misses = "ZAPS\rAMPS\rGALA\r" + "BELL\r".repeat(27)
 
 fn title(screen: Str) -> Text { screen.lines()[0].words().list().join(" ") }
 
@@ -41,7 +41,7 @@ test "the Pool is cleared in five casts, and Space starts the Reeds" {
 
 test "thirty misses lose the hunt, and Space begins a new one" {
   var game = Game.hunting()
-  lost = game.press(thirty_misses)
+  lost = game.press(casting(thirty_misses))
   expect lost.contains("The hunt is lost. Your last cast is spent, and he slips away to EELS.")
   expect lost.contains("Casts made: Pool 30 = 30 in all") and lost.contains("MAPS → GAPS → GALS")
   expect title(lost) == "The Pool, reach 1 of 4 0 casts left" and lost.contains("Space new hunt")
@@ -51,7 +51,7 @@ test "thirty misses lose the hunt, and Space begins a new one" {
 
 test "the last cast catches him, and giving up in the Reeds loses the hunt" {
   var game = Game.hunting()
-  expect title(game.press(last_cast_catch))
+  expect title(game.press(casting(last_cast_catch)))
     == "The Pool, reach 1 of 4 20 casts left record: 1 reach in 30 casts"
   expect game.press(" FISH\r{escape}G").contains("You'll lose the whole hunt.")
 
@@ -103,7 +103,7 @@ test "five casts or fewer stand out" {
 
 test "the record is shown whole or not at all" {
   var game = Game.hunting()
-  _ = game.press(first_catch)
+  _ = game.press(casting(five_cast_catch))
   for columns in 40..=80 {
     game.session.resize((columns, 12))
     record = if columns >= 69 { " record: 1 reach in 5 casts" } else { "" }
@@ -113,7 +113,7 @@ test "the record is shown whole or not at all" {
 
 test "between two reaches there's nothing to give up" {
   var game = Game.hunting()
-  cleared = game.press(first_catch)
+  cleared = game.press(casting(five_cast_catch))
   expect game.press("{escape}gg") == cleared
 }
 
@@ -124,7 +124,7 @@ test "the rules panel explains the stock" {
 
 test "a reach that's given up before any cast is listed with none" {
   var game = Game.hunting(seed: 0)
-  lost = game.press("{winning_casts} {escape}gg")
+  lost = game.press("{casting(eight_cast_catch)} {escape}gg")
   expect game.route() == ["CALL"] and lost.contains("│ CALL ")
   expect lost.contains("Casts made: Pool 8 + Reeds 0 = 8 in all")
   expect title(lost) == "The Reeds, reach 2 of 4 42 casts left record: 1 reach in 8 casts"

@@ -1,5 +1,5 @@
 // The forty words of the second edition are words like any other.
-import ./app { resumed }
+import ./app { app_in_chase }
 import ./chase { Chase }
 import ./river
 import ./rules { Rules }
@@ -16,7 +16,7 @@ const forty_words = """
 // Puts Loki at this word, even if he couldn't start there.
 fn with_him_at(place: Str) -> Game {
   words = Frozen.of(river.built_in().words)
-  Game { ..Game.new(), state: resumed(Chase.new(words, words, spell(place)), seed: 0) }
+  Game { ..Game.new(), state: app_in_chase(Chase.new(words, words, spell(place)), seed: 0) }
 }
 
 test "each of the forty words is cast, and appears in the log" {

@@ -5,7 +5,8 @@ import server/scenarios {
 import ./old_saves { cleared_file, lost_file }
 import ./testing/chases { from_maps }
 import ./testing/game { Game }
-import ./testing/hunts { first_catch, last_cast_catch }
+import ./testing/hunts { five_cast_catch, last_cast_catch }
+import ./testing/keys { casting }
 import ./testing/machine { kill, on_a_machine, press, quit, screen, start }
 
 // Leaves out the picture, since its water moves.
@@ -53,12 +54,12 @@ test "after a hunt that was lost, a new one begins and the record is kept" with 
   set_time_limit(120s)
   on_a_machine(() => {
     first = start()
-    _ = press(first, "{last_cast_catch} FISH\r\x1bgg", "31 in all")
+    _ = press(first, "{casting(last_cast_catch)} FISH\r\x1bgg", "31 in all")
     quit(first)
 
     second = start()
     expect press(second, "", "record: 1 reach in 30 casts").contains("30 casts left")
-    _ = press(second, first_catch, "record: 1 reach in 5 casts")
+    _ = press(second, casting(five_cast_catch), "record: 1 reach in 5 casts")
     quit(second)
   })
 }

@@ -2,7 +2,7 @@ import codec
 import ./hunt { Score, is_same }
 import ./move { Move }
 import ./testing/chases { from_maps, spell, spell_all }
-import ./testing/hunts { after_casts, five_casts, seeded, sensible_moves }
+import ./testing/hunts { after_casts, five_cast_catch, seeded, sensible_moves }
 
 test "after each move of a whole hunt and into the next, its bytes give the same hunt" {
   set_time_limit(120s)
@@ -24,7 +24,7 @@ test "the longest hunt fits" {
 }
 
 test "bytes that are cut short, added to or damaged aren't a hunt" {
-  whole = encode(after_casts(seeded(from_maps), five_casts).history)
+  whole = encode(after_casts(seeded(from_maps), five_cast_catch).history)
   expect decode("hello") is none and decode(whole + [0]) is none
   for at in 0..whole.size {
     var damaged = copy whole

@@ -2,8 +2,8 @@
 import ./hunt { is_same }
 import ./saved_hunt
 import ./testing/game { Game }
-import ./testing/hunts { first_catch }
-import ./testing/keys { escape }
+import ./testing/hunts { five_cast_catch }
+import ./testing/keys { casting, escape }
 
 const not_saved = "The hunt couldn't be saved"
 
@@ -26,7 +26,7 @@ test "whichever move can't be saved, the hunt is as it was" {
     ("ZAPS\rAMPS\rGALA\rBELL\r", "GELS\r"),
     ("LYNX\r".repeat(29), "LYNX\r"),
     ("FISH\r", "{escape}gg"),
-    (first_catch, " "),
+    (casting(five_cast_catch), " "),
     ("{escape}gg", " "),
   )
   size = each((80, 24), (40, 12))
@@ -49,7 +49,7 @@ test "whatever is pressed and whichever saves fail, the last save is the hunt on
 ) {
   set_time_limit(120s)
   var game = Game.hunting((40, 12))
-  _ = game.press(first_catch)
+  _ = game.press(casting(five_cast_catch))
   for (choice, is_broken) in steps {
     game.saves.is_broken = is_broken
     _ = game.press(any_keys[choice % any_keys.size])

@@ -2,8 +2,8 @@
 import server/scenarios
 import ./testing/chases { from_fell }
 import ./testing/game { Game }
-import ./testing/hunts { winning_casts }
-import ./testing/keys { down, escape, page_down, page_up, up, wheel_down, wheel_up }
+import ./testing/hunts { eight_cast_catch }
+import ./testing/keys { casting, down, escape, page_down, page_up, up, wheel_down, wheel_up }
 import ./testing/machine { on_a_machine, press, quit, start }
 import ./testing/screens { unwrapped }
 import ./testing/situations { Situation, windows }
@@ -106,7 +106,7 @@ test "the smallest tall window shows the newest cast, and the arrows reach the o
 
 test "the smallest windows show a lost hunt's cast, its route and its total" {
   var game = Game.hunting(each((40, 12), (64, 9)), seed: 0)
-  lost = game.press("{winning_casts} FISH\r{escape}gg")
+  lost = game.press("{casting(eight_cast_catch)} FISH\r{escape}gg")
   [start, end] = game.route() else panic("he moved once")
   expect lost.contains("1 #FISH") and lost.contains("{start} → {end}")
   expect unwrapped(lost)
@@ -157,7 +157,7 @@ test "the wheel shows every hiding place in the smallest tall window" {
 
 test "the wheel shows all seven casts in a short log" {
   var game = Game.new((40, 14), seed: 0)
-  nets = winning_casts.words().list()[..7]
+  nets = eight_cast_catch.upper_ascii().words().map(net => "{net}")[..7]
   _ = game.press(nets.join("\r") + "\r")
   for notch in [wheel_up((20, 3)), wheel_down((20, 3))] {
     seen = scroll_through(edit game, 0, notch)

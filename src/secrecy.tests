@@ -2,7 +2,7 @@
 import random
 import extra/term_ui as ui
 import extra/tui { Run }
-import ./app { App, resumed }
+import ./app { App, app_in_chase }
 import ./chase { Chase, Clue, rerouted }
 import ./rules { Rules }
 import ./word { Word }
@@ -62,13 +62,13 @@ test "at each turn of a chase, the screens would be the same if he were somewher
   var rng = random.new(seed), short_lists = 0, long_lists = 0, other_starts = 0
   var current = Chase.begin(edit rng, rules)
   while current.outcome is :under_way {
-    seen = screens(resumed(current, seed: 0), size)
+    seen = screens(app_in_chase(current, seed: 0), size)
     route = route_so_far(current)
 
     // Even if he has only one place to be, he may have come there by another way.
     others = current.hiding_places.filter(place => place != route.last())
     twin = rerouted(current, rng.choice(others) else current.hiding_places[0], edit rng)
-    expect screens(resumed(twin, seed: 1), size) == seen
+    expect screens(app_in_chase(twin, seed: 1), size) == seen
 
     if others.size >= 30 { long_lists += 1 } else if others.size > 0 { short_lists += 1 }
     if route_so_far(twin)[0] != route[0] { other_starts += 1 }

@@ -1,2 +1,4 @@
 // Returns a game that's in the middle of this chase.
-pub fn in_chase(take chase: Chase, seed: Int) -> Single { Single { chase, rng: random.new(seed) } }
+pub fn single_in_chase(take chase: Chase, seed: Int) -> Single {
+  Single { chase, rng: random.new(seed) }
+}

@@ -2,7 +2,7 @@
 import random
 import extra/term_ui as ui
 import extra/tui { Frame }
-import ../app { App, resumed }
+import ../app { App, app_in_chase }
 import ../chase { Chase }
 import ../hunt { History, Hunt }
 import ../look { capitals }
@@ -43,7 +43,7 @@ pub fn Game.hunting(size: (Int, Int) = (80, 24), seed: Int = from_maps) -> Game 
 // Begins the seed's chase under these rules.
 pub fn Game.with_rules(rules: Rules, size: (Int, Int) = (80, 24), seed: Int = 5) -> Game {
   var rng = random.new(seed)
-  Game { state: resumed(Chase.begin(edit rng, rules), seed), session: ui.Session.new(size) }
+  Game { state: app_in_chase(Chase.begin(edit rng, rules), seed), session: ui.Session.new(size) }
 }
 
 // Types the keys, and returns the screen with its styles and cursor.

@@ -5,15 +5,16 @@ import ../move { Move }
 import ../river
 import ./chases { sensible_net, spell_all }
 
-// If he starts at MAPS, these catch him in the Pool.
-pub const five_casts = "zaps amps gala bell gels"
+// With the seed `from_maps`, these two catch him in the Pool, by the fifth cast and by the
+// thirtieth.
+pub const five_cast_catch = "zaps amps gala bell gels"
+pub const last_cast_catch = "amps zips gala ails" + " bell".repeat(25) + " gels"
 
-pub const first_catch = "ZAPS\rAMPS\rGALA\rBELL\rGELS\r"
-
-pub const last_cast_catch = "AMPS\rZIPS\rGALA\rAILS\r" + "BELL\r".repeat(25) + "GELS\r"
+// With the same seed, these never catch him.
+pub const thirty_misses = "zaps amps gala" + " bell".repeat(27)
 
 // With seed 0, these catch him in the Pool.
-pub const winning_casts = "ARMS\rEONS\rPREY\rHASP\rJAPE\rJADE\rDOZE\rOOZY\r"
+pub const eight_cast_catch = "arms eons prey hasp jape jade doze oozy"
 
 pub fn seeded(seed: Int, record: Score? = none) -> Hunt { Hunt.begin(seed, record, river.latest) }
 

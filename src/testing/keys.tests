@@ -23,3 +23,6 @@ pub fn keys_for(move: Move) -> Text {
     :go_on => " "
   }
 }
+
+// Returns the keys that cast each of these words in turn.
+pub fn casting(nets: Str) -> Text { nets.words().map(net => "{net.upper_ascii()}\r").join("") }

@@ -1,8 +1,8 @@
 // Each kind of screen that the game has, and windows to try it in.
 import ./chases { from_fell }
 import ./game { Game }
-import ./hunts { sensible_moves, winning_casts }
-import ./keys { escape, keys_for }
+import ./hunts { eight_cast_catch, sensible_moves }
+import ./keys { casting, escape, keys_for }
 
 pub type Situation =
   | net_on_him
@@ -35,8 +35,8 @@ pub fn Situation.game(self) -> Game {
     :mistyped => "FISH\rQZXJ\r"
     :chase_won => ""
     :chase_given_up => "LYNX\r".repeat(12) + "{escape}gg"
-    :hunt_under_way | :save_failed => "{winning_casts} FISH\rPIKE\rBOLD\r"
-    :reach_cleared => winning_casts
+    :hunt_under_way | :save_failed => "{casting(eight_cast_catch)} FISH\rPIKE\rBOLD\r"
+    :reach_cleared => casting(eight_cast_catch)
     :out_of_casts => "LYNX\r".repeat(30)
     :given_up_at_the_falls => keys_to_win(but_last: 1) + "{escape}gg"
     :hunt_won | :file_changed => keys_to_win(but_last: 0)
