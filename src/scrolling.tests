@@ -5,67 +5,48 @@ import ./testing/game { Game }
 import ./testing/hunts { eight_cast_catch }
 import ./testing/keys { casting, down, escape, page_down, page_up, up, wheel_down, wheel_up }
 import ./testing/machine { on_a_machine, press, quit, start }
-import ./testing/screens { unwrapped }
+import ./testing/screens { Panel, border, panel_rows, panel_words, unwrapped }
 import ./testing/situations { Situation, windows }
 
-// The columns and rows of a panel's border.
-data Border { left: Int, top: Int, right: Int, bottom: Int }
-
-fn Border.encloses(self, at: (Int, Int)) -> Bool {
-  @left <= at.0 <= @right and @top <= at.1 <= @bottom
+// Leaves out the log's heading, which may give way.
+fn content_rows(screen: Str, panel: Panel) -> List<Text> {
+  panel_rows(screen, panel).filter(row => not row.starts_with("net   he"))
 }
 
-fn cells_with(screen: Str, mark: Char) -> List<(Int, Int)> {
-  var found = List<(Int, Int)>()
-  for row, line in screen.lines() {
-    for column, cell in line.char_list() {
-      if cell == mark { found.push((column, row)) }
-    }
-  }
-
-  found
-}
-
-// Finds the first panel on the screen (0) or the second (1).
-fn border(screen: Str, panel: Size) -> Border {
-  (left, top) = cells_with(screen, '╭')[panel]
-  (right, bottom) = cells_with(screen, '╯')[panel]
-  Border { left, top, right, bottom }
-}
-
-fn panel_rows(screen: Str, panel: Size) -> List<Text> {
-  edge = border(screen, panel)
-  screen.lines()[edge.top + 1..edge.bottom].map(line => {
-    inside = line.char_list()[edge.left + 1..edge.right].map(cell => "{cell}").join("")
-    "{inside.replace("┃", " ").trim()}"
-  })
-}
-
-fn panel_words(screen: Str, panel: Size) -> List<Text> {
-  panel_rows(screen, panel).join(" ").words().map(entry => "{entry}")
-}
-
-// Presses the key until the screen stops changing, and returns every word that the panel showed.
-fn scroll_through(edit game: Game, panel: Size, key: Str) -> Set<Text> {
+// Gives the input until the screen stops changing, and returns every row that the panel showed.
+fn scroll_through(edit game: Game, panel: Panel, input: Str) -> Set<Text> {
   var seen = Set<Text>(), screen = game.press("")
   loop {
-    seen.extend(panel_words(screen, panel))
-    next = game.press(key)
+    seen.extend(content_rows(screen, panel))
+    next = game.press(input)
     if next == screen { return seen }
     screen = next
   }
 }
 
-// Returns a game after these keys, and the words that its panel has in a window with room for all.
-fn shrunk(keys: Str, panel: Size, size: (Int, Int)) -> (Game, Set<Text>) {
-  var game = Game.new((size.0, 120), seed: from_fell)
-  whole = Set.of(panel_words(game.press(keys), panel))
-  game.session.resize(size)
-  (game, whole)
+fn words_in(rows: Set<Text>) -> Set<Text> {
+  Set.of(rows.keys().join(" ").words().map(entry => "{entry}"))
 }
 
-// With that seed, the first of these leaves a packed list of hiding places, and the second a short
-// one that has their ways out.
+// Goes to one end of the panel and then to the other, and expects each way to show just the rows
+// that a tall window does. Returns those.
+fn expect_all_rows(start: Game, size: (Int, Int), panel: Panel) -> Set<Text> {
+  (back, forward) = if panel is :log { (up, down) } else { (page_up, page_down) }
+  var game = copy start
+  game.session.resize((size.0, 400))
+  whole = Set.of(content_rows(game.press(""), panel))
+  expect not whole.is_empty()
+
+  game.session.resize(size)
+
+  // The side panel has to be at its top already.
+  if panel is :log { _ = scroll_through(edit game, panel, back) }
+  for input in [forward, back] { expect scroll_through(edit game, panel, input) == whole }
+  whole
+}
+
+// With the seed `from_fell`, the first of these leaves a packed list of hiding places, and the
+// second a short one that has their ways out.
 const early_casts = "ills\regos\ryurt\rneap\r"
 const close_casts = "{early_casts}seed\r"
 
@@ -78,29 +59,25 @@ test "paging either way skips nothing in the rules, the hiding places or the rou
 
   // These start at the shortest window that the game allows, in each layout.
   size = each((80, each(9..=13)), (40, each(12..=18)))
-  var (game, whole) = shrunk(keys, 1, size)
-  expect whole.size > 10
-  expect scroll_through(edit game, 1, page_down) == whole
-  expect scroll_through(edit game, 1, page_up) == whole
+  var game = Game.new((size.0, 120), seed: from_fell)
+  _ = game.press(keys)
+  expect words_in(expect_all_rows(game, size, :side)).size > 10
 }
 
 test "the arrows skip none of the casts" {
   size = each((80, 9), (80, 12), (40, 13), (40, 18))
-  var (game, whole) = shrunk(late_casts, 0, size)
+  var game = Game.new((size.0, 120), seed: from_fell)
+  expect unwrapped(panel_rows(game.press(late_casts), :log)[0]) == "net he was changed"
+  whole = words_in(expect_all_rows(game, size, :log))
   expect whole.has("ILLS") and whole.has("#BEEN")
-  _ = scroll_through(edit game, 0, down)
-
-  // The heading may give way.
-  heading: Set<Text> = Set.of(["net", "he", "was", "changed"])
-  expect scroll_through(edit game, 0, up).union(heading) == whole
-  expect scroll_through(edit game, 0, down).union(heading) == whole
 }
 
 test "the smallest tall window shows the newest cast, and the arrows reach the others" {
   var game = Game.hunting((40, 12), seed: 0)
   expect game.press("FISH\rPIKE\rBOLD\r").contains("3 #BOLD")
   for key in [up, down] {
-    expect scroll_through(edit game, 0, key).has_all(Set.of(["#FISH", "#PIKE", "#BOLD"]))
+    expect words_in(scroll_through(edit game, :log, key))
+      .has_all(Set.of(["#FISH", "#PIKE", "#BOLD"]))
   }
 }
 
@@ -114,35 +91,11 @@ test "the smallest windows show a lost hunt's cast, its route and its total" {
   expect unwrapped(lost).contains("Casts made: Pool 8 + Reeds 1 = 9 in all")
 }
 
-// Leaves out blank rows, and the log's heading, which may give way.
-fn content_rows(screen: Str, panel: Size) -> List<Text> {
-  panel_rows(screen, panel).filter(row => not row.is_empty() and not row.starts_with("net   he"))
-}
-
-// Goes to one end of the panel and then to the other, and expects each way to show all its rows.
-fn expect_all_rows(start: Game, size: (Int, Int), panel: Size, back: Str, forward: Str) {
-  var game = copy start
-  game.session.resize((size.0, 400))
-  whole = Set.of(content_rows(game.press(""), panel))
-  game.session.resize(size)
-  _ = scroll_through(edit game, panel, back)
-  for input in [forward, back] {
-    var seen = Set<Text>(), screen = game.press(""), previous = ""
-    while screen != previous {
-      seen.extend(content_rows(screen, panel))
-      (previous, screen) = (screen, game.press(input))
-    }
-
-    expect seen == whole and not whole.is_empty()
-  }
-}
-
 test "in any situation and any large enough window, the keys reach every row of both panels" {
   set_time_limit(120s)
   game = each(Situation.all).game()
   for size in windows {
-    expect_all_rows(game, size, 0, up, down)
-    expect_all_rows(game, size, 1, page_up, page_down)
+    for panel in Panel.all { _ = expect_all_rows(game, size, panel) }
   }
 }
 
@@ -150,7 +103,7 @@ test "the wheel shows every hiding place in the smallest tall window" {
   var game = Game.new((40, 12), seed: 0)
   _ = game.press("FISH\r\t")
   for notch in [wheel_down((20, 5)), wheel_up((20, 5))] {
-    seen = scroll_through(edit game, 1, notch)
+    seen = words_in(scroll_through(edit game, :side, notch))
     expect seen.size == 1085 and seen.has("DAME")
   }
 }
@@ -160,7 +113,7 @@ test "the wheel shows all seven casts in a short log" {
   nets = eight_cast_catch.upper_ascii().words().map(net => "{net}")[..7]
   _ = game.press(nets.join("\r") + "\r")
   for notch in [wheel_up((20, 3)), wheel_down((20, 3))] {
-    seen = scroll_through(edit game, 0, notch)
+    seen = words_in(scroll_through(edit game, :log, notch))
     expect nets.all(net => seen.has(net) or seen.has("#{net}"))
   }
 }
@@ -173,17 +126,17 @@ test "wherever the pointer is, a notch moves that panel three rows, or as many a
   tall = game.press("LYNX\r".repeat(20) + "\t")
   game.session.resize(size)
   start = game.press(up.repeat(20))
-  borders = [border(start, 0), border(start, 1)]
-  wholes = [content_rows(tall, 0), content_rows(tall, 1)]
+  borders = [border(start, :log), border(start, :side)]
+  wholes = [content_rows(tall, :log), content_rows(tall, :side)]
   columns =
     borders.flat_map(edge => [edge.left, edge.left + 1, edge.left + 15, edge.right - 1, edge.right])
   for column in Set.of(columns) {
     for row in 0..size.1 {
       moved = game.press(wheel_down((column, row)))
-      for panel, edge in borders {
+      for at, panel in Panel.all {
         shown = content_rows(start, panel).size
-        top = if edge.encloses((column, row)) { min(3, shown) } else { 0 }
-        expect content_rows(moved, panel) == wholes[panel][top..top + shown]
+        top = if borders[at].encloses((column, row)) { min(3, shown) } else { 0 }
+        expect content_rows(moved, panel) == wholes[at][top..top + shown]
       }
 
       expect game.press(wheel_up((column, row))) == start
@@ -193,19 +146,19 @@ test "wherever the pointer is, a notch moves that panel three rows, or as many a
 
 test "the hiding places keep their row through a larger window, and go to the top after a cast" {
   var game = Game.new(seed: 0)
-  expect panel_words(game.press("FISH\r\t{page_down}{page_down}"), 1)[0] == "BOON"
+  expect panel_words(game.press("FISH\r\t{page_down}{page_down}"), :side)[0] == "BOON"
   game.session.resize((200, 120))
-  expect panel_words(game.press(""), 1)[0] == "AKIN"
+  expect panel_words(game.press(""), :side)[0] == "AKIN"
   game.session.resize((80, 24))
-  expect panel_words(game.press(""), 1)[0] == "BOON"
+  expect panel_words(game.press(""), :side)[0] == "BOON"
 
   after = game.press("PIKE\r")
-  expect after.contains(" 252 hiding places ") and panel_words(after, 1)[0] == "BABE"
+  expect after.contains(" 252 hiding places ") and panel_words(after, :side)[0] == "BABE"
 }
 
 // Returns the numbers of the casts that are in view.
 fn casts_shown(screen: Str) -> List<Int> {
-  content_rows(screen, 0).filter_map(row => row.cut(' ').0.to_int())
+  content_rows(screen, :log).filter_map(row => row.cut(' ').0.to_int())
 }
 
 test "Enter brings the newest casts into view, even if the word is refused" {
@@ -231,7 +184,7 @@ test "the real program keeps a panel's row while the window is too small" with s
     app.resize(39, 24)
     _ = press(app, "", "Too small")
     app.resize(80, 24)
-    expect panel_words(press(app, "", "Esc menu"), 1)[0] == "BOON"
+    expect panel_words(press(app, "", "Esc menu"), :side)[0] == "BOON"
     quit(app)
   })
 }

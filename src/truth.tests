@@ -6,6 +6,7 @@ import ./rules { Rules }
 import ./testing/chases { from_fell, from_maps, sensible_net }
 import ./testing/game { Game }
 import ./testing/keys { escape }
+import ./testing/screens { Panel, panel_rows, unwrapped }
 
 const word_file: [u8] = embed "words.txt"
 const more_word_file: [u8] = embed "more_words.txt"
@@ -69,21 +70,14 @@ fn Played.changed(self, turn: Int) -> Int {
   [0, 1, 2, 3].find_where(at => @route[turn][at] != @route[turn + 1][at]) else panic("he moved")
 }
 
-// Returns what's in the two panels, a line at a time, with single spaces between the words.
-fn panels(frame: Frame) -> (List<Text>, List<Text>) {
-  var left = List<Text>(), right = List<Text>()
-  for line in frame.text().lines() {
-    (log, some(side)) = line.cut_text("││") else continue
-    left.push(log.replace("│", "").words().list().join(" "))
-    right.push(side.replace("│", "").words().list().join(" "))
-  }
-
-  (left.filter(line => not line.is_empty()), right.filter(line => not line.is_empty()))
+// Returns the panel's rows, with single spaces between the words.
+fn lines_in(frame: Frame, panel: Panel) -> List<Text> {
+  panel_rows(frame.text(), panel).map(row => unwrapped(row))
 }
 
 // Returns the hiding places on the screen, and whether they have their ways out.
 fn listed_places(frame: Frame) -> (List<Text>, Bool) {
-  lines = panels(frame).1
+  lines = lines_in(frame, :side)
   if lines[0] == "at open ways out" { return (lines[1..].map(line => "{line[..4]}"), true) }
   (lines.flat_map(line => line.words().map(place => "{place}")), false)
 }
@@ -95,7 +89,7 @@ fn check_log(played: Played, casts: Int) {
     "{turn + 1} {mark}{played.nets[turn]} {played.distance(turn)} away {move}"
   })
 
-  expect panels(played.frames[casts]).0[1..] == rows
+  expect lines_in(played.frames[casts], :log)[1..] == rows
 }
 
 fn check_sentence(played: Played, turn: Int) {
@@ -117,7 +111,7 @@ fn check_salmon(played: Played, turn: Int) {
 
 // Returns whether the list was short enough to have the ways out.
 fn check_hiding_places(played: Played, casts: Int) -> Bool {
-  lines = panels(played.frames[casts]).1
+  lines = lines_in(played.frames[casts], :side)
   (places, has_ways) = listed_places(played.frames[casts])
   expect places.has(played.route[casts]) and has_ways == (places.size <= 30)
   expect played.frames[casts].text().contains(" {places.size.with_commas()} hiding place")

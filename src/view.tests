@@ -4,6 +4,7 @@ import ./rules { Rules }
 import ./testing/chases { from_maps, sensible_net }
 import ./testing/game { Game }
 import ./testing/keys { down, escape, page_down, page_up, up }
+import ./testing/screens { places_shown }
 
 fn screen_after(keys: Str) -> Text {
   var game = Game.new()
@@ -83,24 +84,11 @@ test "the casts can be scrolled back, and a new one comes into view" {
   expect game.press("onyx\r").contains("22 #ONYX")
 }
 
-// Returns the words in the panel on the right.
-fn side_words(screen: Str) -> List<Text> {
-  var found = List<Text>()
-  for line in screen.lines() {
-    (_, some(side)) = line.cut_text("││") else continue
-    for entry in side.replace("│", " ").words() {
-      if entry.size == 4 and entry.bytes.all(letter => letter is 'A'..='Z') { found.push(entry) }
-    }
-  }
-
-  found
-}
-
 test "a win shows the whole route in order, and typing ahead doesn't dismiss it" {
   var game = Game.new()
   screen = game.win()
   expect screen.contains("Caught in {game.state.chase().clues.size} casts!")
-  expect side_words(screen) == game.route()
+  expect places_shown(screen) == game.route()
   expect game.press("quit\r\r") == screen
 }
 
@@ -120,7 +108,7 @@ test "giving up shows the route" {
   var game = Game.new()
   screen = game.press("fish\rpike\rca{escape}gg")
   route = game.route()
-  expect route.size == 3 and side_words(screen) == route
+  expect route.size == 3 and places_shown(screen) == route
   expect screen.contains("He was at {route[2]}.") and screen.contains("to {route[1]}")
   expect not screen.contains("best") and game.press(" ").contains("_ _ _ _")
 }
@@ -129,8 +117,8 @@ test "a long route can be scrolled to its end" {
   var game = Game.new()
   screen = game.press("lynx\r".repeat(120) + "{escape}gg")
   route = game.route()
-  expect side_words(screen)[..5] == route[..5] and side_words(screen).size < 121
-  expect side_words(game.press(page_down.repeat(10))).last_items(5) == route[116..]
+  expect places_shown(screen)[..5] == route[..5] and places_shown(screen).size < 121
+  expect places_shown(game.press(page_down.repeat(10))).last_items(5) == route[116..]
 }
 
 test "the menu opens and closes with Esc, and can quit" {
@@ -167,16 +155,16 @@ test "Tab shows the hiding places in place of the rules, and hides them again" {
 }
 
 test "scrolling reaches every hiding place" {
-  var game = Game.new(), seen = Set.of(side_words(game.press("fish\r\t")))
+  var game = Game.new(), seen = Set.of(places_shown(game.press("fish\r\t")))
   expect seen.size < game.state.chase().hiding_places.size
-  for _ in 0..40 { seen.extend(side_words(game.press(page_down))) }
+  for _ in 0..40 { seen.extend(places_shown(game.press(page_down))) }
   expect seen.keys() == game.state.chase().hiding_places.map(place => capitals(place))
 }
 
 test "paging down a short window's hiding places shows the true one" {
   var game = Game.new((80, 10), seed: from_maps)
-  var seen = Set.of(side_words(game.press("fish\rpike\r\t")))
-  for _ in 0..40 { seen.extend(side_words(game.press(page_down))) }
+  var seen = Set.of(places_shown(game.press("fish\rpike\r\t")))
+  for _ in 0..40 { seen.extend(places_shown(game.press(page_down))) }
   _ = game.press("{escape}gg")
   expect game.route()[2] == "NAGS" and seen.has("NAGS")
 }
@@ -190,7 +178,7 @@ test "the list on the screen had Loki's word in it at every turn" {
   }
 
   route = game.route()
-  for turn, place in route { expect side_words(screens[turn]).has(place) }
+  for turn, place in route { expect places_shown(screens[turn]).has(place) }
 
   // The list also told the player how to finish.
   last_net = game.state.chase().clues[route.size - 1].net.text()
