@@ -158,7 +158,7 @@ test "a sensible player usually wins in 10 to 25 casts" {
   for seed in 0..21 {
     var rng = random.new(seed)
     var chase = Chase.begin(edit rng)
-    while chase.outcome is :under_way and chase.clues.size < 100 {
+    while chase.outcome is :under_way {
       net = sensible_net(chase, edit rng)
       chase.cast(net, edit rng)
     }

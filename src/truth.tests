@@ -1,9 +1,8 @@
 // What the player is told is true. Each screen of a chase is checked against the route that's
 // revealed at its end, by a model that works on plain text and shares nothing with the game.
-import random
 import extra/tui { Frame }
 import ./rules { Rules }
-import ./testing/chases { from_fell, from_maps, sensible_net }
+import ./testing/chases { from_fell, from_maps }
 import ./testing/game { Game }
 import ./testing/keys { escape }
 import ./testing/screens { Panel, panel_rows, unwrapped }
@@ -27,15 +26,14 @@ fn play(seed: Int, rules: Rules) -> Played {
     Game.with_rules(rules, (200, 120), seed)
   }
 
-  var rng = random.new(1), nets = List<Text>()
-  var frames: List<Frame> = [game.frame_after("\t")]
-  while game.state.chase().outcome is :under_way {
-    net = sensible_net(game.state.chase(), edit rng).text().upper_ascii()
-    nets.push(net)
-    frames.push(game.frame_after("{net}\r"))
+  first: List<Frame> = [game.frame_after("\t")]
+  turns = game.winning_turns()
+  Played {
+    rules,
+    nets: turns.map(turn => turn.net),
+    route: game.route(),
+    frames: first + turns.map(turn => turn.frame),
   }
-
-  Played { rules, nets, route: game.route(), frames }
 }
 
 // The seeds and rules of four single chases, and of one in each reach.

@@ -1,7 +1,6 @@
-import random
 import ./look { capitals }
 import ./rules { Rules }
-import ./testing/chases { from_maps, sensible_net }
+import ./testing/chases { from_maps }
 import ./testing/game { Game }
 import ./testing/keys { down, escape, page_down, page_up, up }
 import ./testing/screens { places_shown }
@@ -170,13 +169,9 @@ test "paging down a short window's hiding places shows the true one" {
 }
 
 test "the list on the screen had Loki's word in it at every turn" {
-  var game = Game.new((200, 80), each(0..4)), rng = random.new(1)
-  var screens: List<Text> = [game.press("\t")]
-  while game.state.chase().outcome is :under_way {
-    net = sensible_net(game.state.chase(), edit rng)
-    screens.push(game.press("{net.text()}\r"))
-  }
-
+  var game = Game.new((200, 80), each(0..4))
+  first: List<Text> = [game.press("\t")]
+  screens = first + game.winning_turns().map(turn => turn.frame.text())
   route = game.route()
   for turn, place in route { expect places_shown(screens[turn]).has(place) }
 

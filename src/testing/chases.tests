@@ -23,9 +23,14 @@ pub fn played(words: Str, nets: Str, rules: Rules = :usual) -> Chase {
   chase
 }
 
+// A test fails if `sensible_net` hasn't caught him in this many casts.
+const max_casts = 100
+
 // Plays as a person with the list of hiding places might. It casts at the narrowest place to
 // frighten him, and closes that place's ways out when there are only one or two.
 pub fn sensible_net(chase: Chase, edit rng: Rng) -> Word {
+  if chase.clues.size >= max_casts { panic("Loki is still free after {max_casts} casts") }
+
   // The same casts can drive him round a ring of words forever, so then it lets him wander.
   recent = chase.latest_nets(20)
   if recent.last() is some(last) and recent.count(net => net == last) >= 3 {

@@ -13,6 +13,7 @@ import ../scroll { Scrolls }
 import ../view
 import ./chases { from_maps, sensible_net }
 import ./hunts { seeded }
+import ./keys { casting }
 
 pub data FakeSaves { contents: List<u8> = [], is_broken: Bool = false, has_changed: Bool = false }
 
@@ -61,14 +62,25 @@ pub fn Game.frame_after(edit self, keys: Str) -> Frame {
 // Types the keys, and returns the text on the screen.
 pub fn Game.press(edit self, keys: Str) -> Text { @frame_after(keys).text() }
 
-// Casts until Loki is caught, and returns the screen.
-pub fn Game.win(edit self) -> Text {
-  var rng = random.new(1)
+pub data Turn { net: Text, frame: Frame }
+
+// Casts until Loki is caught, and returns each net with the screen that followed it.
+pub fn Game.winning_turns(edit self) -> List<Turn> {
+  var rng = random.new(1), turns = List<Turn>()
   while @state.chase().outcome is :under_way {
-    net = sensible_net(@state.chase(), edit rng)
-    _ = @press("{net.text()}\r")
+    net = capitals(sensible_net(@state.chase(), edit rng))
+    turns.push(Turn { net, frame: @frame_after(casting(net)) })
+
+    // If the keys stopped casting, `sensible_net` would never reach its limit.
+    expect @state.chase().clues.size >= turns.size
   }
 
+  turns
+}
+
+// Casts until Loki is caught, and returns the screen.
+pub fn Game.win(edit self) -> Text {
+  _ = @winning_turns()
   @press("")
 }
 
