@@ -1,12 +1,12 @@
 // A running hunt leaves its file alone once something else has changed it.
 import tasks
 import server/scenarios { becomes_true, read_file, read_file_bytes, remove_file, write_file }
-import ./old_saves { cleared_file }
 import ./saved_hunt
 import ./testing/game { Game }
 import ./testing/hunts { eight_cast_catch }
 import ./testing/keys { casting, escape }
 import ./testing/machine { kill, on_a_machine, press, quit, screen, start }
+import ./testing/recorded_saves { cleared_file }
 
 const has_changed = "The save file has changed. Quit, and start again."
 const seed_zero = "--hunt --seed 0 --save hunt"

@@ -2,7 +2,6 @@
 import server/scenarios {
   becomes_true, main_host, read_file_bytes, run_command, set_disk_fault, start_command, write_file,
 }
-import ./old_saves { cleared_file, lost_file }
 import ./testing/chases { from_maps }
 import ./testing/game { Game }
 import ./testing/hunts { five_cast_catch, last_cast_catch }
@@ -84,33 +83,6 @@ test "a new hunt casts a new word, and is resumed with its net" with scenarios {
     second = start()
     expect press(second, "", "29 casts left").contains(" WIKI ╳")
     quit(second)
-  })
-}
-
-test "an old hunt keeps the old words to its end, and the next has the new ones" with scenarios {
-  on_a_machine(() => {
-    write_file("hunt", cleared_file)
-    first = start()
-    _ = press(first, " \t", " 1,355 hiding places ")
-    kill(first)
-
-    second = start()
-    expect press(second, "WIKI\r", "WIKI isn't in this river").contains("45 casts left")
-    _ = press(second, "\x1bgg \t", " 1,384 hiding places ")
-    kill(second)
-
-    third = start()
-    expect press(third, "WIKI\r", "1 #WIKI").contains("record: 1 reach in 5 casts")
-    quit(third)
-  })
-}
-
-test "an old hunt that's over leaves its record to one with the new words" with scenarios {
-  on_a_machine(() => {
-    write_file("hunt", lost_file)
-    app = start()
-    expect press(app, "WIKI\r", "1 #WIKI").contains("record: 1 reach in 5 casts")
-    quit(app)
   })
 }
 

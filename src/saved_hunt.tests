@@ -1,8 +1,12 @@
-import codec
+import server/scenarios { write_file }
 import ./hunt { Score, is_same }
 import ./move { Move }
 import ./testing/chases { from_maps, spell, spell_all }
 import ./testing/hunts { after_casts, five_cast_catch, seeded, sensible_moves }
+import ./testing/machine { kill, on_a_machine, press, quit, start }
+import ./testing/recorded_saves {
+  cleared_file, first_edition_file, lost_file, second_edition_file, unplayed_file,
+}
 
 test "after each move of a whole hunt and into the next, its bytes give the same hunt" {
   set_time_limit(120s)
@@ -43,30 +47,93 @@ test "moves that the rules don't allow aren't a hunt" {
   expect decode(encode(History { ..seeded(1).history, moves })) is none
 }
 
+fn opened(file: [u8]) -> Hunt { decode(file) else panic("it can't be read") }
+
 // A saved hunt is played again as it's read, so changing the words, the rules or how Loki draws on
-// his luck would change players' hunts and records. If this fails, they need a way to carry over.
+// his luck would change players' hunts and records. If this test or a later one fails, they need a
+// way to carry over.
 test "a hunt that the first version saved is still the same hunt" {
-  saved = codec.from_hex(first_version) else panic("that isn't hex")
-  var hunt = decode(saved) else panic("it can't be read")
+  var hunt = opened(first_edition_file)
   expect hunt.casts_by_reach() == [5, 3] and hunt.record == Score { reaches: 1, casts: 5 }
 
   hunt.play(:give_up)
   expect hunt.chase.revealed_route() == spell_all("hire here hero zero")
 }
 
-const first_version = "83fc013407e9ece069c16bfa81fecb447a617073c16bfa81fecb44616d7073c16bfa81fecb44"
-  + "67616c61c16bfa81fecb4462656c6cc16bfa81fecb4467656c73c03ce2c16bfa81fecb446669"
-  + "7368c16bfa81fecb4470696b65c16bfa81fecb44626f6c64012babce53"
-
 test "a hunt that was saved in the second edition is still the same hunt" {
-  saved = codec.from_hex(second_edition) else panic("that isn't hex")
-  var hunt = decode(saved) else panic("it can't be read")
+  var hunt = opened(second_edition_file)
   expect hunt.casts_by_reach() == [5, 3] and hunt.record == Score { reaches: 1, casts: 5 }
 
   hunt.play(:give_up)
   expect hunt.chase.revealed_route() == spell_all("good rood good goad")
 }
 
-const second_edition = "84fc0119053407e9ece0c0257f69c16bfa81fecb447a617073c16bfa81fecb44616d7073c1"
-  + "6bfa81fecb4467616c61c16bfa81fecb4462656c6cc16bfa81fecb4467656c73c03ce2c16bfa"
-  + "81fecb4477696b69c16bfa81fecb4476617065c16bfa81fecb447a696e651a8b7b047e7ebc29"
+// The casts and the route in each reach, as recorded when the first edition was the only one.
+const winning_hunt = [
+  (
+    "were toad nuke glue aide vase jade jape nape tape cape gape gaze daze doze oozy",
+    "sane cane care fare ware wade jade jape nape gape cape gape gaze daze doze ooze",
+  ),
+  (
+    "hued fern that lisp fife tune vase safe note nude duke",
+    "dent lent lint line nine none nose note node nude nuke",
+  ),
+  (
+    "loll ooze mono putt gird dorm disc loam pond holy body monk joke host cast cost cyst",
+    "torn corn cord ford fold told toll told cold colt cost lost most cost cyst cost cyst",
+  ),
+  (
+    "toad purr view maim oaks gals yaks hams zaps cups suds coos zoos zoom doom dorm form worm norm",
+    "yawn yaws yawl yaws yaps yams yaps laps caps cops cows coos zoos zoom doom dorm norm worm norm",
+  ),
+]
+
+test "an old hunt goes on as it would have in all four reaches, though it's saved again" {
+  var hunt = opened(unplayed_file)
+  for (nets, route) in winning_hunt {
+    if hunt.stage() is :between_reaches { hunt.play(:go_on) }
+    hunt = opened(encode(after_casts(hunt, nets).history))
+    expect hunt.chase.revealed_route() == spell_all(route)
+  }
+
+  expect hunt.stage() is :won and hunt.record == Score { reaches: 4, casts: 63 }
+}
+
+test "an old catch keeps its route, its reward and its record" {
+  hunt = opened(cleared_file)
+  expect hunt.chase.revealed_route() == spell_all("maps gaps gals gels eels")
+  expect hunt.stage() is :between_reaches and hunt.casts_left == 45
+  expect hunt.record == Score { reaches: 1, casts: 5 }
+}
+
+test "an old hunt that was lost keeps the record that it set" {
+  hunt = opened(lost_file)
+  expect hunt.stage() is :lost and hunt.record == Score { reaches: 1, casts: 5 }
+}
+
+test "an old hunt keeps the old words to its end, and the next has the new ones" with scenarios {
+  on_a_machine(() => {
+    write_file("hunt", cleared_file)
+    first = start()
+    _ = press(first, " \t", " 1,355 hiding places ")
+    kill(first)
+
+    second = start()
+    expect press(second, "WIKI\r", "WIKI isn't in this river").contains("45 casts left")
+    _ = press(second, "\x1bgg \t", " 1,384 hiding places ")
+    kill(second)
+
+    third = start()
+    expect press(third, "WIKI\r", "1 #WIKI").contains("record: 1 reach in 5 casts")
+    quit(third)
+  })
+}
+
+test "an old hunt that's over leaves its record to one with the new words" with scenarios {
+  on_a_machine(() => {
+    write_file("hunt", lost_file)
+    app = start()
+    expect press(app, "WIKI\r", "1 #WIKI").contains("record: 1 reach in 5 casts")
+    quit(app)
+  })
+}
