@@ -1,6 +1,6 @@
 // A chase isn't given up or quit by a slip of the fingers.
 import ./testing/chases { from_maps }
-import ./testing/game { Game }
+import ./testing/game { Game, screen_after }
 import ./testing/keys { down, escape, mouse, page_down, page_up, paste, up, wheel_down, wheel_up }
 
 // A terminal sends Alt with a key as Esc and then that key.
@@ -169,4 +169,18 @@ test "a small window shows which key confirms" {
   var game = Game.new(each((40, 12), (64, 9)))
   letter = each("G", "Q")
   expect game.press(escape + letter).contains("Press {letter} again")
+}
+
+test "the menu opens and closes with Esc, and can quit" {
+  var game = Game.new()
+  expect game.press("fi{escape}").contains("give up")
+  expect game.press(escape) == screen_after("fi") and not game.session.has_quit()
+  _ = game.press("{escape}qq")
+  expect game.session.has_quit()
+}
+
+test "nothing scrolls behind the menu" {
+  before = "lynx\r".repeat(20) + "\t"
+  key = each(up, page_up, page_down)
+  expect screen_after("{before}{escape}{key}") == screen_after(before)
 }

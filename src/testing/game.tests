@@ -92,3 +92,9 @@ pub fn Game.hunt(self) -> Hunt {
 pub fn Game.route(self) -> List<Text> {
   (@state.chase().revealed_route() else panic("the chase isn't over")).map(place => capitals(place))
 }
+
+// Types the keys in a new single chase, and returns the text on the screen.
+pub fn screen_after(keys: Str) -> Text {
+  var game = Game.new()
+  game.press(keys)
+}

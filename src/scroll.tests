@@ -1,11 +1,12 @@
 // A short window hides nothing: scrolling through a panel shows all that a tall window does.
 import server/scenarios
-import ./testing/chases { from_fell }
+import ./look { capitals }
+import ./testing/chases { from_fell, from_maps }
 import ./testing/game { Game }
 import ./testing/hunts { eight_cast_catch }
 import ./testing/keys { casting, down, escape, page_down, page_up, up, wheel_down, wheel_up }
 import ./testing/machine { on_a_machine, press, quit, start }
-import ./testing/screens { Panel, border, panel_rows, panel_words, unwrapped }
+import ./testing/screens { Panel, border, panel_rows, panel_words, places_shown, unwrapped }
 import ./testing/situations { Situation, windows }
 
 // Leaves out the log's heading, which may give way.
@@ -187,4 +188,41 @@ test "the real program keeps a panel's row while the window is too small" with s
     expect panel_words(press(app, "", "Esc menu"), :side)[0] == "BOON"
     quit(app)
   })
+}
+
+test "the arrows and the page keys scroll both ways" {
+  var game = Game.new()
+  screen = game.press("fish\r" + "lynx\r".repeat(20) + "\t")
+  expect game.press(up) != screen and game.press(down) == screen
+  expect game.press(page_down) != screen and game.press(page_up) == screen
+}
+
+test "the casts can be scrolled back, and a new one comes into view" {
+  var game = Game.new()
+  expect not game.press("fish\r" + "lynx\r".repeat(20)).contains("1  FISH")
+  expect game.press(up.repeat(20)).contains("1  FISH")
+  expect game.press("onyx\r").contains("22 #ONYX")
+}
+
+test "a long route can be scrolled to its end" {
+  var game = Game.new()
+  screen = game.press("lynx\r".repeat(120) + "{escape}gg")
+  route = game.route()
+  expect places_shown(screen)[..5] == route[..5] and places_shown(screen).size < 121
+  expect places_shown(game.press(page_down.repeat(10))).last_items(5) == route[116..]
+}
+
+test "scrolling reaches every hiding place" {
+  var game = Game.new(), seen = Set.of(places_shown(game.press("fish\r\t")))
+  expect seen.size < game.state.chase().hiding_places.size
+  for _ in 0..40 { seen.extend(places_shown(game.press(page_down))) }
+  expect seen.keys() == game.state.chase().hiding_places.map(place => capitals(place))
+}
+
+test "paging down a short window's hiding places shows the true one" {
+  var game = Game.new((80, 10), seed: from_maps)
+  var seen = Set.of(places_shown(game.press("fish\rpike\r\t")))
+  for _ in 0..40 { seen.extend(places_shown(game.press(page_down))) }
+  _ = game.press("{escape}gg")
+  expect game.route()[2] == "NAGS" and seen.has("NAGS")
 }
