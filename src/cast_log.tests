@@ -1,5 +1,6 @@
 import ./rules { Rules }
 import ./testing/chases { played }
+import ./testing/game { screen_after }
 import ./testing/screens { plain_text }
 
 fn rows(current: Chase) -> List<Text> {
@@ -34,4 +35,9 @@ test "a distance stands out if it frightens him in that reach" {
   (net, distance) = each(("cold", 0), ("gold", 1), ("golf", 2), ("gulf", 3))
   runs = row(played("cold cord {net}", net, rules), 0)
   expect runs.has(run("{distance} away  ", look.strong)) == (distance <= fright)
+}
+
+test "the last five nets are marked as standing" {
+  screen = screen_after("fish\rpike\rcarp\rsole\rtuna\rbass\r")
+  expect screen.contains("1  FISH") and screen.contains("2 #PIKE") and screen.contains("6 #BASS")
 }

@@ -1,7 +1,11 @@
 // A chase isn't given up or quit by a slip of the fingers.
 import ./testing/chases { from_maps }
 import ./testing/game { Game, screen_after }
-import ./testing/keys { down, escape, mouse, page_down, page_up, paste, up, wheel_down, wheel_up }
+import ./testing/hunts { five_cast_catch }
+import ./testing/keys {
+  casting, down, escape, mouse, page_down, page_up, paste, up, wheel_down, wheel_up,
+}
+import ./testing/screens { top_line }
 
 // A terminal sends Alt with a key as Esc and then that key.
 const alt_backspace = "\x1b\x7f"
@@ -183,4 +187,16 @@ test "nothing scrolls behind the menu" {
   before = "lynx\r".repeat(20) + "\t"
   key = each(up, page_up, page_down)
   expect screen_after("{before}{escape}{key}") == screen_after(before)
+}
+
+test "the menu and its questions don't hide the reach or the casts left" {
+  var game = Game.hunting((40, 12))
+  screen = game.press(escape + each("", "g", "q"))
+  expect top_line(screen) == "The Pool, reach 1 of 4 30 casts left"
+}
+
+test "between two reaches there's nothing to give up" {
+  var game = Game.hunting()
+  cleared = game.press(casting(five_cast_catch))
+  expect game.press("{escape}gg") == cleared
 }

@@ -1,5 +1,6 @@
 import ./testing/chases { played }
-import ./testing/screens { plain_text }
+import ./testing/game { Game }
+import ./testing/screens { places_shown, plain_text }
 
 // Returns the lines that list the hiding places, below their heading.
 fn listed(current: Chase) -> List<Text> {
@@ -34,4 +35,19 @@ test "the places with the fewest ways out come first" {
     "WORD  1 cord, his last way out",
     "CORD  2 cold word",
   ]
+}
+
+test "the list on the screen had Loki's word in it at every turn" {
+  var game = Game.new((200, 80), each(0..4))
+  first: List<Text> = [game.press("\t")]
+  screens = first + game.winning_turns().map(turn => turn.frame.text())
+  route = game.route()
+  for turn, place in route { expect places_shown(screens[turn]).has(place) }
+
+  // The list also told the player how to finish.
+  last_net = game.state.chase().clues[route.size - 1].net.text()
+  line = screens[route.size - 1].lines()
+      .first_where(line => line.contains("│ {route[route.size - 1]} "))
+    else ""
+  expect line.contains("1 {last_net}, his last way out") or line.contains("0 a dead end")
 }

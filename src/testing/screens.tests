@@ -53,3 +53,5 @@ pub fn places_shown(screen: Str) -> List<Text> {
   panel_words(screen, :side)
     .filter(entry => entry.size == 4 and entry.bytes.all(letter => letter is 'A'..='Z'))
 }
+
+pub fn top_line(screen: Str) -> Text { unwrapped(screen.lines()[0]) }

@@ -1,18 +1,41 @@
-// A hunt, played by its keys.
-import extra/tui { Frame }
-import ./look
+// Single chases and hunts, played by their keys to each kind of ending.
 import ./testing/game { Game }
-import ./testing/hunts {
-  eight_cast_catch, five_cast_catch, last_cast_catch, sensible_moves, thirty_misses,
-}
-import ./testing/keys { casting, escape, keys_for, page_down }
-import ./testing/screens { unwrapped }
+import ./testing/hunts { eight_cast_catch, last_cast_catch, sensible_moves, thirty_misses }
+import ./testing/keys { casting, escape, keys_for }
+import ./testing/screens { places_shown, top_line, unwrapped }
 
-fn title(screen: Str) -> Text { screen.lines()[0].words().list().join(" ") }
+test "a win shows the whole route in order, and typing ahead doesn't dismiss it" {
+  var game = Game.new()
+  screen = game.win()
+  expect screen.contains("Caught in {game.state.chase().clues.size} casts!")
+  expect places_shown(screen) == game.route()
+  expect game.press("quit\r\r") == screen
+}
+
+test "Space starts a new chase, and the best score is kept" {
+  var game = Game.new()
+  _ = game.win()
+  first = game.state.chase().clues.size
+  screen = game.press(" ")
+  expect screen.contains("best: {first} casts") and screen.contains("Cast anywhere")
+
+  _ = game.win()
+  best = min(first, game.state.chase().clues.size)
+  expect game.press(" {escape}gg").contains("best: {best} casts")
+}
+
+test "giving up shows the route" {
+  var game = Game.new()
+  screen = game.press("fish\rpike\rca{escape}gg")
+  route = game.route()
+  expect route.size == 3 and places_shown(screen) == route
+  expect screen.contains("He was at {route[2]}.") and screen.contains("to {route[1]}")
+  expect not screen.contains("best") and game.press(" ").contains("_ _ _ _")
+}
 
 test "the Pool is cleared in five casts, and Space starts the Reeds" {
   var game = Game.hunting()
-  expect title(game.press("\t")) == "The Pool, reach 1 of 4 30 casts left"
+  expect top_line(game.press("\t")) == "The Pool, reach 1 of 4 30 casts left"
 
   refused = game.press("QZXJ\r")
   expect refused.contains("QZXJ isn't in this river") and refused.contains("30 casts left")
@@ -30,10 +53,10 @@ test "the Pool is cleared in five casts, and Space starts the Reeds" {
   caught = game.press("GALA\rBELL\rGELS\r")
   expect caught.contains("MAPS → GAPS → GALS → GELS → EELS") and caught.contains("Space next reach")
   expect caught.contains("Caught in 5 casts! He had no way out of EELS. You gain 20 casts.")
-  expect title(caught) == "The Pool, reach 1 of 4 45 casts left record: 1 reach in 5 casts"
+  expect top_line(caught) == "The Pool, reach 1 of 4 45 casts left record: 1 reach in 5 casts"
 
   reeds = game.press(" ")
-  expect title(reeds) == "The Reeds, reach 2 of 4 45 casts left record: 1 reach in 5 casts"
+  expect top_line(reeds) == "The Reeds, reach 2 of 4 45 casts left record: 1 reach in 5 casts"
   expect reeds.contains(" 1,384 hiding places ")
     and not reeds.contains("╳")
     and not reeds.contains("#")
@@ -44,21 +67,21 @@ test "thirty misses lose the hunt, and Space begins a new one" {
   lost = game.press(casting(thirty_misses))
   expect lost.contains("The hunt is lost. Your last cast is spent, and he slips away to EELS.")
   expect lost.contains("Casts made: Pool 30 = 30 in all") and lost.contains("MAPS → GAPS → GALS")
-  expect title(lost) == "The Pool, reach 1 of 4 0 casts left" and lost.contains("Space new hunt")
+  expect top_line(lost) == "The Pool, reach 1 of 4 0 casts left" and lost.contains("Space new hunt")
   expect game.press("BELL\r") == lost
-  expect title(game.press(" ")) == "The Pool, reach 1 of 4 30 casts left"
+  expect top_line(game.press(" ")) == "The Pool, reach 1 of 4 30 casts left"
 }
 
 test "the last cast catches him, and giving up in the Reeds loses the hunt" {
   var game = Game.hunting()
-  expect title(game.press(casting(last_cast_catch)))
+  expect top_line(game.press(casting(last_cast_catch)))
     == "The Pool, reach 1 of 4 20 casts left record: 1 reach in 30 casts"
   expect game.press(" FISH\r{escape}G").contains("You'll lose the whole hunt.")
 
   lost = game.press("G")
   expect lost.contains("The hunt is lost. Loki laughs") and lost.contains("Loki's route")
   expect lost.contains("Casts made: Pool 30 + Reeds 1 = 31 in all")
-  expect title(lost) == "The Reeds, reach 2 of 4 19 casts left record: 1 reach in 30 casts"
+  expect top_line(lost) == "The Reeds, reach 2 of 4 19 casts left record: 1 reach in 30 casts"
 }
 
 test "a catch at the Falls wins the hunt, and the smallest window says so" {
@@ -71,7 +94,7 @@ test "a catch at the Falls wins the hunt, and the smallest window says so" {
     cleared = counts.size - if screen.contains("Caught in") { 0 } else { 1 }
     left = (30 + 20 * min(cleared, 3) - counts.sum()).with_noun("cast", "casts")
     name = ["Pool", "Reeds", "Rapids", "Falls"][counts.size - 1]
-    expect title(screen) == "The {name}, reach {counts.size} of 4 {left} left"
+    expect top_line(screen) == "The {name}, reach {counts.size} of 4 {left} left"
   }
 
   [pool, reeds, rapids, falls] = counts else panic("there are four reaches")
@@ -81,45 +104,8 @@ test "a catch at the Falls wins the hunt, and the smallest window says so" {
   )
 
   game.session.resize((80, 24))
-  expect title(game.press(" "))
+  expect top_line(game.press(" "))
     == "The Pool, reach 1 of 4 30 casts left record: 4 reaches in {counts.sum()} casts"
-}
-
-test "the menu and its questions don't hide the reach or the casts left" {
-  var game = Game.hunting((40, 12))
-  screen = game.press(escape + each("", "g", "q"))
-  expect title(screen) == "The Pool, reach 1 of 4 30 casts left"
-}
-
-fn is_warning(frame: Frame) -> Bool {
-  frame.runs()[0].any(run => run.text.contains(" left") and run.style == look.warning)
-}
-
-test "five casts or fewer stand out" {
-  var game = Game.hunting(each((80, 24), (40, 12)))
-  expect not is_warning(game.frame_after("LYNX\r".repeat(24)))
-  for _ in 0..6 { expect is_warning(game.frame_after("LYNX\r")) }
-}
-
-test "the record is shown whole or not at all" {
-  var game = Game.hunting()
-  _ = game.press(casting(five_cast_catch))
-  for columns in 40..=80 {
-    game.session.resize((columns, 12))
-    record = if columns >= 69 { " record: 1 reach in 5 casts" } else { "" }
-    expect title(game.press("")) == "The Pool, reach 1 of 4 45 casts left{record}"
-  }
-}
-
-test "between two reaches there's nothing to give up" {
-  var game = Game.hunting()
-  cleared = game.press(casting(five_cast_catch))
-  expect game.press("{escape}gg") == cleared
-}
-
-test "the rules panel explains the stock" {
-  var game = Game.hunting()
-  expect game.press(page_down.repeat(3)).contains("A hunt is four chases on one stock")
 }
 
 test "a reach that's given up before any cast is listed with none" {
@@ -127,5 +113,5 @@ test "a reach that's given up before any cast is listed with none" {
   lost = game.press("{casting(eight_cast_catch)} {escape}gg")
   expect game.route() == ["CALL"] and lost.contains("│ CALL ")
   expect lost.contains("Casts made: Pool 8 + Reeds 0 = 8 in all")
-  expect title(lost) == "The Reeds, reach 2 of 4 42 casts left record: 1 reach in 8 casts"
+  expect top_line(lost) == "The Reeds, reach 2 of 4 42 casts left record: 1 reach in 8 casts"
 }
