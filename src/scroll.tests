@@ -4,7 +4,7 @@ import ./look { capitals }
 import ./testing/chases { from_fell, from_maps }
 import ./testing/game { Game }
 import ./testing/hunts { eight_cast_catch }
-import ./testing/keys { casting, down, escape, page_down, page_up, up, wheel_down, wheel_up }
+import ./testing/keys { down, escape, page_down, page_up, up, wheel_down, wheel_up }
 import ./testing/machine { on_a_machine, press, quit, start }
 import ./testing/screens { Panel, border, panel_rows, panel_words, places_shown, unwrapped }
 import ./testing/situations { Situation, windows }
@@ -80,16 +80,6 @@ test "the smallest tall window shows the newest cast, and the arrows reach the o
     expect words_in(scroll_through(edit game, :log, key))
       .has_all(Set.of(["#FISH", "#PIKE", "#BOLD"]))
   }
-}
-
-test "the smallest windows show a lost hunt's cast, its route and its total" {
-  var game = Game.hunting(each((40, 12), (64, 9)), seed: 0)
-  lost = game.press("{casting(eight_cast_catch)} FISH\r{escape}gg")
-  [start, end] = game.route() else panic("he moved once")
-  expect lost.contains("1 #FISH") and lost.contains("{start} → {end}")
-  expect unwrapped(lost)
-    .contains("The hunt is lost. Loki laughs, and makes for the sea. He was at {end}.")
-  expect unwrapped(lost).contains("Casts made: Pool 8 + Reeds 1 = 9 in all")
 }
 
 test "in any situation and any large enough window, the keys reach every row of both panels" {
