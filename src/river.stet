@@ -9,11 +9,11 @@ pub type Edition = first | second
 // Every single chase and new hunt is in this one.
 pub const latest = Edition.second
 
-const word_file: [u8] = embed "words.txt"
-const more_word_file: [u8] = embed "more_words.txt"
+const first_edition: [u8] = embed "editions/first.txt"
+const added_in_second: [u8] = embed "editions/added_in_second.txt"
 
-const first_river = River.new(parse(word_file))
-const second_river = River.new(parse(word_file) + parse(more_word_file))
+const first_river = River.new(parse(first_edition))
+const second_river = River.new(parse(first_edition) + parse(added_in_second))
 
 // A proof only knows a large constant by its type, so the rule is stated here.
 pub type River {

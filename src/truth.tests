@@ -7,11 +7,11 @@ import ./testing/game { Game }
 import ./testing/keys { escape }
 import ./testing/screens { Panel, panel_rows, unwrapped }
 
-const word_file: [u8] = embed "words.txt"
-const more_word_file: [u8] = embed "more_words.txt"
+const first_edition: [u8] = embed "editions/first.txt"
+const added_in_second: [u8] = embed "editions/added_in_second.txt"
 
 const all_words: List<Text> =
-  (word_file + more_word_file).words().map(entry => entry.utf8_lossy().upper_ascii()).sorted()
+  (first_edition + added_in_second).words().map(entry => entry.utf8_lossy().upper_ascii()).sorted()
 
 const ordinals = ["1st", "2nd", "3rd", "4th"]
 
