@@ -1,7 +1,7 @@
 // A short window hides nothing: scrolling through a panel shows all that a tall window does.
 import server/scenarios
 import ./look { capitals }
-import ./testing/chases { from_fell, from_maps }
+import ./testing/chases { from_maps }
 import ./testing/game { Game }
 import ./testing/hunts { eight_cast_catch }
 import ./testing/keys { down, escape, page_down, page_up, up, wheel_down, wheel_up }
@@ -36,8 +36,6 @@ fn expect_all_rows(start: Game, size: (Int, Int), panel: Panel) -> Set<Text> {
   var game = copy start
   game.session.resize((size.0, 400))
   whole = Set.of(content_rows(game.press(""), panel))
-  expect not whole.is_empty()
-
   game.session.resize(size)
 
   // The side panel has to be at its top already.
@@ -46,66 +44,31 @@ fn expect_all_rows(start: Game, size: (Int, Int), panel: Panel) -> Set<Text> {
   whole
 }
 
-// With the seed `from_fell`, the first of these leaves a packed list of hiding places, and the
-// second a short one that has their ways out.
-const early_casts = "ills\regos\ryurt\rneap\r"
-const close_casts = "{early_casts}seed\r"
-
-const late_casts = "{early_casts}jape\rblab\rreef\rbeef\rbeen\r"
-
-test "paging either way skips nothing in the rules, the hiding places or the route" {
-  set_time_limit(120s)
-  keys =
-    each("", "{early_casts}\t", "{close_casts}\t", "{late_casts}{late_casts}{late_casts}\x1bgg")
-
-  // These start at the shortest window that the game allows, in each layout.
-  size = each((80, each(9..=13)), (40, each(12..=18)))
-  var game = Game.new((size.0, 120), seed: from_fell)
-  _ = game.press(keys)
-  expect words_in(expect_all_rows(game, size, :side)).size > 10
-}
-
-test "the arrows skip none of the casts" {
-  size = each((80, 9), (80, 12), (40, 13), (40, 18))
-  var game = Game.new((size.0, 120), seed: from_fell)
-  expect unwrapped(panel_rows(game.press(late_casts), :log)[0]) == "net he was changed"
-  whole = words_in(expect_all_rows(game, size, :log))
-  expect whole.has("ILLS") and whole.has("#BEEN")
-}
-
-test "the smallest tall window shows the newest cast, and the arrows reach the others" {
-  var game = Game.hunting((40, 12), seed: 0)
-  expect game.press("FISH\rPIKE\rBOLD\r").contains("3 #BOLD")
-  for key in [up, down] {
-    expect words_in(scroll_through(edit game, :log, key))
-      .has_all(Set.of(["#FISH", "#PIKE", "#BOLD"]))
+// Returns some words that the side panel must have, going by the game's state.
+fn side_panel_needs(game: Game) -> List<Text> {
+  if game.state.chase().outcome is not :under_way {
+    game.route()
+  } else if game.state.shows_hiding_places {
+    game.state.chase().hiding_places.map(place => capitals(place))
+  } else {
+    "Loki is a salmon, hiding at a four-letter word. Type Drive him!".words()
+      .map(entry => "{entry}")
   }
 }
 
 test "in any situation and any large enough window, the keys reach every row of both panels" {
   set_time_limit(120s)
-  game = each(Situation.all).game()
+  var game = each(Situation.all).game()
+  expect unwrapped(panel_rows(game.press(""), :log)[0]) == "net he was changed"
+
+  nets = game.state.chase().clues.map(clue => capitals(clue.net))
   for size in windows {
-    for panel in Panel.all { _ = expect_all_rows(game, size, panel) }
-  }
-}
+    log = words_in(expect_all_rows(game, size, :log))
+    for at, net in nets {
+      expect log.has("#{net}") or (at < nets.size - 1 and log.has(net))
+    }
 
-test "the wheel shows every hiding place in the smallest tall window" {
-  var game = Game.new((40, 12), seed: 0)
-  _ = game.press("FISH\r\t")
-  for notch in [wheel_down((20, 5)), wheel_up((20, 5))] {
-    seen = words_in(scroll_through(edit game, :side, notch))
-    expect seen.size == 1085 and seen.has("DAME")
-  }
-}
-
-test "the wheel shows all seven casts in a short log" {
-  var game = Game.new((40, 14), seed: 0)
-  nets = eight_cast_catch.upper_ascii().words().map(net => "{net}")[..7]
-  _ = game.press(nets.join("\r") + "\r")
-  for notch in [wheel_up((20, 3)), wheel_down((20, 3))] {
-    seen = words_in(scroll_through(edit game, :log, notch))
-    expect nets.all(net => seen.has(net) or seen.has("#{net}"))
+    expect words_in(expect_all_rows(game, size, :side)).has_all(Set.of(side_panel_needs(game)))
   }
 }
 
@@ -132,6 +95,34 @@ test "wherever the pointer is, a notch moves that panel three rows, or as many a
 
       expect game.press(wheel_up((column, row))) == start
     }
+  }
+}
+
+test "the smallest tall window shows the newest cast, and the arrows reach the others" {
+  var game = Game.hunting((40, 12), seed: 0)
+  expect game.press("FISH\rPIKE\rBOLD\r").contains("3 #BOLD")
+  for key in [up, down] {
+    expect words_in(scroll_through(edit game, :log, key))
+      .has_all(Set.of(["#FISH", "#PIKE", "#BOLD"]))
+  }
+}
+
+test "the wheel shows every hiding place in the smallest tall window" {
+  var game = Game.new((40, 12), seed: 0)
+  _ = game.press("FISH\r\t")
+  for notch in [wheel_down((20, 5)), wheel_up((20, 5))] {
+    seen = words_in(scroll_through(edit game, :side, notch))
+    expect seen.size == 1085 and seen.has("DAME")
+  }
+}
+
+test "the wheel shows all seven casts in a short log" {
+  var game = Game.new((40, 14), seed: 0)
+  nets = eight_cast_catch.upper_ascii().words().map(net => "{net}")[..7]
+  _ = game.press(nets.join("\r") + "\r")
+  for notch in [wheel_up((20, 3)), wheel_down((20, 3))] {
+    seen = words_in(scroll_through(edit game, :log, notch))
+    expect nets.all(net => seen.has(net) or seen.has("#{net}"))
   }
 }
 

@@ -5,12 +5,16 @@ import ./hunts { eight_cast_catch, sensible_moves }
 import ./keys { casting, escape, keys_for }
 
 pub type Situation =
+  | first_screen
   | net_on_him
+  | nine_casts
   | many_places
+  | some_places
   | few_places
   | mistyped
   | chase_won
   | chase_given_up
+  | long_route
   | hunt_under_way
   | save_failed
   | file_changed
@@ -19,22 +23,31 @@ pub type Situation =
   | given_up_at_the_falls
   | hunt_won
 
+// With the seed `from_fell`, these leave too many hiding places to list with their ways out.
+const early_casts = casting("ills egos yurt neap")
+const late_casts = early_casts + casting("jape blab reef beef been")
+
 // Plays up to the situation, in a window that has room for everything.
 pub fn Situation.game(self) -> Game {
   size = (100, 200)
   var game = match self {
     :net_on_him | :many_places | :mistyped | :chase_won | :chase_given_up => Game.new(size, seed: 0)
-    :few_places => Game.new(size, seed: from_fell)
+    :first_screen | :nine_casts | :some_places | :few_places | :long_route =>
+      Game.new(size, seed: from_fell)
     else => Game.hunting(size, seed: 0)
   }
 
   _ = game.press(match self {
+    :first_screen => ""
     :net_on_him => "FISH\rDAME\r"
+    :nine_casts => late_casts
     :many_places => "FISH\r\t"
-    :few_places => "ILLS\rEGOS\rYURT\rNEAP\rSEED\r\t"
+    :some_places => "{early_casts}\t"
+    :few_places => "{early_casts}SEED\r\t"
     :mistyped => "FISH\rQZXJ\r"
     :chase_won => ""
     :chase_given_up => "LYNX\r".repeat(12) + "{escape}gg"
+    :long_route => late_casts.repeat(3) + "{escape}gg"
     :hunt_under_way | :save_failed => "{casting(eight_cast_catch)} FISH\rPIKE\rBOLD\r"
     :reach_cleared => casting(eight_cast_catch)
     :out_of_casts => "LYNX\r".repeat(30)
@@ -67,4 +80,4 @@ pub const windows: List<(Int, Int)> = [40, 63].flat_map(
   columns => List.filled_by(7, more => (columns, 12 + more))
 )
   + [64, 80].flat_map(columns => List.filled_by(4, more => (columns, 9 + more)))
-  + [(68, 22), (80, 24)]
+  + [(80, 13), (68, 22), (80, 24)]
