@@ -26,7 +26,7 @@ pub const first_edition_file = from_hex(
     + "7368c16bfa81fecb4470696b65c16bfa81fecb44626f6c64012babce53"
 )
 
-// The same casts in the second edition, with the seed `from_maps`.
+// The seed `from_maps` in the second edition, after casting WIKI, VAPE and ZINE in the Reeds.
 pub const second_edition_file = from_hex(
   "84fc0119053407e9ece0c0257f69c16bfa81fecb447a617073c16bfa81fecb44616d7073c1"
     + "6bfa81fecb4467616c61c16bfa81fecb4462656c6cc16bfa81fecb4467656c73c03ce2c16bfa"
