@@ -4,6 +4,22 @@ import ./testing/hunts { eight_cast_catch, last_cast_catch, sensible_moves, thir
 import ./testing/keys { casting, escape, keys_for }
 import ./testing/screens { places_shown, top_line, unwrapped }
 
+test "the chase in README.md runs as shown" {
+  var game = Game.new(seed: 2178)
+  expect game.press("ZINE\r")
+    .contains("ZINE lands right on him! He leaps clear and bolts, changing his 4th letter.")
+
+  places = game.press("\t")
+  expect places.contains("╭ Your casts ─────────────────╮╭ 1 hiding place ─")
+  expect places.contains("│  1 #ZINE  0 away  ···◆ 4th  ││ ZINC  1 zing, his last way out")
+
+  caught = unwrapped(game.press("ZING\r"))
+  expect caught.contains(
+    "Caught in 2 casts! With no way out of ZINC, Loki leaps, and you have him by the tail."
+  )
+  expect caught.contains("ZINE → ZINC")
+}
+
 test "a win shows the whole route in order, and typing ahead doesn't dismiss it" {
   var game = Game.new()
   screen = game.win()
